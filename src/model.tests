@@ -2,6 +2,7 @@
 // and poles with the real one, and none of its logic.
 import ./horses { Horse }
 import ./poles { Pole, Seating }
+import ./wishes { Wish }
 
 // Returns each horse as it leaps, after the horses that went by first.
 pub fn escape(seating: Seating, opening: Int) -> List<(List<Horse>, Horse)> {
@@ -26,4 +27,27 @@ pub fn escape(seating: Seating, opening: Int) -> List<(List<Horse>, Horse)> {
   }
 
   leaps
+}
+
+pub fn is_met(wish: Wish, order: [Horse]) -> Bool {
+  match wish {
+    :follows(foal, mother) => turn_of(foal, order) == turn_of(mother, order) + 1
+    :last(leader) => turn_of(leader, order) == order.size
+    :on_turn(horse, turn) => turn_of(horse, order) == turn
+    :before(earlier, later) => turn_of(earlier, order) < turn_of(later, order)
+  }
+}
+
+fn turn_of(horse: Horse, order: [Horse]) -> Int {
+  (order.find(horse) else panic("a wish names a horse that never left")) + 1
+}
+
+pub fn permutations(horses: [Horse]) -> List<List<Horse>> {
+  if horses.is_empty() { return [[]] }
+  var all = List<List<Horse>>()
+  for first in horses {
+    for rest in permutations(horses.filter(horse => horse != first)) { all.push([first] + rest) }
+  }
+
+  all
 }

@@ -1,0 +1,86 @@
+// What the horses wish for, and which wish an escape breaks first.
+import ./horses { Horse }
+
+pub type Turn = Int where it >= 1
+
+pub type Wish =
+  | follows(foal: Horse, mother: Horse)  // The foal is the very next to leave.
+  | last(leader: Horse)
+  | on_turn(horse: Horse, turn: Turn)
+  | before(earlier: Horse, later: Horse)  // Others may leave between the two.
+
+// Positions in the list of wishes and in the order of leaving.
+pub data Broken { wish_at: Size, leap_at: Size }
+
+// What each wish means. Only claims use this.
+pub spec fn is_met(wish: Wish, order: [Horse]) -> Bool {
+  match wish {
+    :follows(foal, mother) => any i in 1..order.size { order[i - 1] == mother and order[i] == foal }
+    :last(leader) => order.last() == leader
+    :on_turn(horse, turn) => order.get(turn - 1) == horse
+    :before(earlier, later) => any i in 0..order.size {
+      order[i] == later and order[..i].has(earlier)
+    }
+  }
+}
+
+pub spec fn has_no_repeats(order: [Horse]) -> Bool {
+  every i in 0..order.size {
+    every j in 0..i { order[i] != order[j] }
+  }
+}
+
+// The horse whose wish this is.
+pub fn Wish.owner(self) -> Horse {
+  match self {
+    :follows(horse, _) | :last(horse) | :on_turn(horse, _) | :before(_, horse) => horse
+  }
+}
+
+// Whether the wish is lost when `horse` leaps, after those that are `gone`. It doesn't look ahead,
+// so a search can ask it of an escape that isn't finished.
+pub fn Wish.is_broken_by(self, gone: [Horse], horse: Horse, is_last: Bool) -> Bool {
+  match self {
+    :follows(foal, mother) => (horse == foal) != (gone.last() == mother)
+    :last(leader) => horse == leader and not is_last
+    :on_turn(wisher, turn) => (horse == wisher) != (gone.size == turn - 1)
+    :before(earlier, later) => horse == later and not gone.has(earlier)
+  }
+}
+
+spec fn is_broken_at(wish: Wish, order: [Horse], at: Int) -> Bool {
+  0 <= at < order.size and wish.is_broken_by(order[..at], order[at], at == order.size - 1)
+}
+
+// Returns the wish that's lost soonest. Of several that one leap loses, it's the first in the list.
+pub fn first_broken(wishes: [Wish], order: [Horse]) -> Broken? {
+  // Nothing is reported exactly when every wish is met.
+  claim if has_no_repeats(order) and wishes.all(wish => order.has(wish.owner())) {
+    (result is none) == every wish in wishes { is_met(wish, order) }
+  }
+
+  // What's reported isn't met, and no wish was lost at an earlier leap.
+  claim if result is some(broken) {
+    broken.wish_at < wishes.size and is_broken_at(wishes[broken.wish_at], order, broken.leap_at)
+  }
+
+  claim if result is some(broken) and has_no_repeats(order) {
+    not is_met(wishes[broken.wish_at], order)
+  }
+
+  claim if result is some(broken) {
+    every at in 0..broken.leap_at {
+      every wish in wishes { not is_broken_at(wish, order, at) }
+    }
+  }
+
+  for leap_at, horse in order {
+    is_last = leap_at == order.size - 1
+    if wishes.find_where(wish => wish.is_broken_by(order[..leap_at], horse, is_last))
+        is some(wish_at) {
+      return Broken { wish_at, leap_at }
+    }
+  }
+
+  none
+}
