@@ -1,0 +1,132 @@
+// A puzzle as the player has arranged it so far, and the moves that change it.
+import ./horses { Horse }
+import ./poles { Pole, Seating }
+import ./puzzle { Puzzle }
+import ./ride { Leap }
+import ./wishes { Broken, first_broken, has_no_repeats, is_met }
+
+pub type Board { pub readonly puzzle: Puzzle, pub readonly seating: Seating }
+  claim every pole, horse in @seating { @puzzle.poles.has(pole) and @puzzle.horses.has(horse) }
+  // No horse is on two poles.
+  claim every pole, horse in @seating {
+    every other_pole, other in @seating { other != horse or other_pole == pole }
+  }
+  // A bolted horse never moves.
+  claim every pole, horse in @puzzle.bolted { @seating.get(pole) == horse }
+
+pub type Refusal =
+  | no_such_horse(Horse)
+  | no_such_pole(Pole)
+  | bolted(Horse)
+  | occupied(Pole, Horse)
+  | not_placed(Horse)
+  | still_waiting(List<Horse>)
+
+// The player has won if no wish is broken.
+pub data Outcome { leaps: List<Leap>, broken: Broken? }
+
+pub fn Board.new(puzzle: Puzzle) -> Board { Board { puzzle, seating: puzzle.bolted } }
+
+pub fn Board.pole_of(self, horse: Horse) -> Pole? {
+  claim if result is some(pole) { @seating.get(pole) == horse }
+  claim if result is none {
+    every _, other in @seating { other != horse }
+  }
+
+  @puzzle.poles.first_where(pole => @seating.get(pole) == horse)
+}
+
+// The horses that have no pole yet.
+pub fn Board.waiting(self) -> List<Horse> {
+  @puzzle.horses.filter(horse => @pole_of(horse) is none)
+}
+
+// Returns where the horse is now, or fails if the player can't move it.
+fn Board.find_movable(self, horse: Horse) -> Pole? {
+  if not @puzzle.horses.has(horse) { fail Refusal.no_such_horse(horse) }
+  pole = try @pole_of(horse)
+  if @puzzle.bolted.has(pole) { fail Refusal.bolted(horse) }
+  pole
+}
+
+// Puts a horse on an empty pole. If it was on another, it leaves that one.
+pub fn Board.put(edit self, horse: Horse, pole: Pole) {
+  claim if fails { identical(self, old self) } else { @seating.get(pole) == horse }
+  claim every other_pole, other in old @seating {
+    other == horse or @seating.get(other_pole) == other
+  }
+
+  from = @find_movable(horse)
+  if not @puzzle.poles.has(pole) { fail Refusal.no_such_pole(pole) }
+  if @seating.get(pole) is some(other) and other != horse { fail Refusal.occupied(pole, other) }
+  if from is some(old_pole) { @seating.swap_remove(old_pole) }
+  @seating[pole] = horse
+}
+
+// Takes a horse off its pole.
+pub fn Board.lift(edit self, horse: Horse) {
+  claim if fails { identical(self, old self) } else { @pole_of(horse) is none }
+  claim every pole, other in old @seating { other == horse or @seating.get(pole) == other }
+
+  pole = @find_movable(horse) else fail Refusal.not_placed(horse)
+  @seating.swap_remove(pole)
+}
+
+pub fn Board.swap(edit self, first: Horse, second: Horse) {
+  claim if fails { identical(self, old self) }
+
+  first_pole = @find_movable(first) else fail Refusal.not_placed(first)
+  second_pole = @find_movable(second) else fail Refusal.not_placed(second)
+  @seating[first_pole] = second
+  @seating[second_pole] = first
+}
+
+pub fn Board.clear(edit self) { @seating = @puzzle.bolted }
+
+// Runs the ride, which leaves the board as it is.
+pub fn Board.ride(self) -> Outcome {
+  claim succeeds == @puzzle.horses.all(horse => @pole_of(horse) is not none)
+
+  // Each horse leaves exactly once.
+  claim if succeeds {
+    every horse: Horse {
+      result.leaps.count(leap => leap.horse == horse) == Int(@puzzle.horses.has(horse))
+    }
+  }
+
+  // Any arrangement that meets all the wishes wins, and no other does.
+  claim if succeeds {
+    (result.broken is none)
+      == every wish in @puzzle.wishes { is_met(wish, result.leaps.map(leap => leap.horse)) }
+  }
+
+  waiting = @waiting()
+  if not waiting.is_empty() { fail Refusal.still_waiting(waiting) }
+  leaps = ride.escape(@seating, @puzzle.opening)
+  order = leaps.map(leap => leap.horse)
+  prove every horse: Horse {
+    leaps.count(leap => leap.horse == horse) == Int(@puzzle.horses.has(horse))
+  } by {
+    leaves_with_its_pole(leaps, @seating, horse, @pole_of(horse))
+  }
+
+  proof once_each(leaps)
+  prove has_no_repeats(order)
+  prove every horse in @puzzle.horses { order.has(horse) }
+  Outcome { leaps, broken: first_broken(@puzzle.wishes, order) }
+}
+
+// A horse that's on at most one pole leaves as often as that pole is emptied.
+proof fn leaves_with_its_pole(leaps: [Leap], seating: Seating, horse: Horse, home: Pole?) {
+  require every leap in leaps { seating.get(leap.pole) == leap.horse }
+  require every pole: Pole { (seating.get(pole) == horse) == (home == pole) }
+  claim leaps.count(leap => leap.horse == horse)
+    == if home is some(pole) { leaps.count(leap => leap.pole == pole) } else { 0 }
+}
+
+proof fn once_each(leaps: [Leap]) {
+  require every horse: Horse { leaps.count(leap => leap.horse == horse) <= 1 }
+  claim every i in 0..leaps.size {
+    every j in 0..i { leaps[i].horse != leaps[j].horse }
+  }
+}
