@@ -2,6 +2,7 @@
 // and poles with the real one, and none of its logic.
 import ./horses { Horse }
 import ./poles { Pole, Seating }
+import ./puzzle { Puzzle }
 import ./wishes { Wish }
 
 // Returns each horse as it leaps, after the horses that went by first.
@@ -47,6 +48,33 @@ pub fn permutations(horses: [Horse]) -> List<List<Horse>> {
   var all = List<List<Horse>>()
   for first in horses {
     for rest in permutations(horses.filter(horse => horse != first)) { all.push([first] + rest) }
+  }
+
+  all
+}
+
+pub fn wins(puzzle: Puzzle, seating: Seating) -> Bool {
+  order = escape(seating, puzzle.opening).map(((_, horse)) => horse)
+  order.size == puzzle.horses.size
+    and puzzle.horses.all(horse => order.has(horse))
+    and seating.all((pole, _) => puzzle.poles.has(pole))
+    and puzzle.bolted.all((pole, horse) => seating.get(pole) == horse)
+    and puzzle.wishes.all(wish => is_met(wish, order))
+}
+
+// Every way to put the loose horses on the free poles.
+pub fn arrangements(puzzle: Puzzle) -> List<Seating> {
+  var all: List<Seating> = [puzzle.bolted]
+  for horse in puzzle.horses {
+    if puzzle.bolted.values().has(horse) { continue }
+    for seating in replace(edit all, []) {
+      for pole in puzzle.poles {
+        if seating.has(pole) { continue }
+        var longer = seating
+        longer[pole] = horse
+        all.push(longer)
+      }
+    }
   }
 
   all
