@@ -22,7 +22,8 @@ pub fn solutions(puzzle: Puzzle) -> List<Seating> {
 
   // Empty poles change the count from the start, so they have to be chosen first.
   for used in selections(free, loose.size) {
-    finish(puzzle, Attempt { gate, occupied: puzzle.bolted.keys() + used, loose }, edit found)
+    start = Attempt { gate, occupied: puzzle.bolted.keys() + used, loose: copy loose }
+    finish(puzzle, start, edit found)
   }
 
   found

@@ -1,5 +1,6 @@
 // Puts the board and the escape into words.
 import ./board { Board, Outcome, Refusal }
+import ./hints { Hint }
 import ./horses { Count, Horse }
 import ./picture
 import ./ride { Leap }
@@ -117,6 +118,15 @@ fn what_went_wrong(wish: Wish, leaps: [Leap], at: Size) -> Text {
     :last(_) => "But {name} left {(leaps.size - at - 1).with_noun("horse", "horses")} behind."
     :on_turn(_, _) => "But {name} left {ordinal(at + 1)}."
     :before(earlier, _) => "But {name} left while {earlier.title} was still on the ride."
+  }
+}
+
+pub fn hint(step: Hint) -> Text {
+  match step {
+    :ready => "Hint: they're all just where they should be. Type ride."
+    :put(horse, pole) => "Hint: keep what's there, and put {horse.title} on {pole.letter}."
+    :lift(horse, 1) => "Hint: no solution keeps them all where they are. Take {horse.title} off."
+    :lift(horse, count) => "Hint: at least {count} horses have to move. Take {horse.title} off."
   }
 }
 

@@ -1,6 +1,24 @@
 #!/bin/sh
-# Runs the built game, $PROGRAM.
+# Plays the built game, $PROGRAM. It runs in an empty folder.
 set -eu
 
-"$PROGRAM" > out
-grep -q 'THE CAROUSEL BREAKOUT' out
+expect_text() {
+  grep -qF -- "$1" out || { echo "expected '$1', but got: $(tail -n 30 out)"; exit 1; }
+}
+
+# The largest puzzle: a wrong arrangement, a hint, and then the right one.
+"$PROGRAM" 10 > out <<'MOVES'
+kite b dahlia z juniper x acorn e clover a rosie h vesper y tango f
+ride
+hint
+swap vesper tango
+ride
+MOVES
+expect_text 'First wish broken: 6. Major, the leader, wants to leave last.'
+expect_text 'at least 2 horses have to move'
+expect_text 'Every wish came true.'
+
+# Bytes that aren't text, and a very long line, are answered like any other mistake.
+{ printf '\377\000\n'; head -c 10000000 /dev/zero | tr '\0' x; printf '\nquit\n'; } | "$PROGRAM" > out
+[ "$(grep -ac "I don't understand" out)" = 2 ]
+expect_text 'The music winds down.'

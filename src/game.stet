@@ -1,0 +1,149 @@
+// One sitting at the game. It takes the player's commands, and returns the lines to print.
+import ./board { Board }
+import ./commands { Command }
+import ./hints
+import ./horses { Horse }
+import ./levels { Level, level_count }
+import ./poles { Pole }
+import ./solver
+import ./telling
+
+const welcome = """
+  THE CAROUSEL BREAKOUT
+  Put each horse on a pole, so that they escape in the order that they wish.
+  To place one, type its name and a pole, as in: clover b
+  Then type ride. You can also ask for a hint or help, or quit.
+  """
+
+const help = """
+  HOW THE RIDE WORKS
+    Horses come to the gate in the order of the arrows, starting with pole A.
+    When one leaps, its number says how many go by before the next one leaps.
+    The count starts just past the pole that it left, and skips empty poles.
+    reverse   After this horse leaps, the ride turns the other way.
+    jump      After this horse leaps, the count moves to the other ring.
+    Only one ring is counted at a time, the outer one first. If that ring is
+    empty, the count crosses over. W, X, Y and Z reach the gate together with
+    A, C, E and G, so after a jump from C, X is the last to come around.
+    Any arrangement that meets every wish wins.
+  WHAT TO TYPE
+    clover b          put a horse on an empty pole (the start of a name will do)
+    clover b pip a    put several at once
+    take pip          take horses off their poles
+    swap pip clover   exchange two horses
+    clear             take off all but the bolted horses
+    ride              watch the escape, as often as you like
+    hint              get one step toward a solution
+    look              see the carousel again (so does an empty line)
+    next, puzzle 4    leave this puzzle for another
+    puzzles           list the puzzles
+    help, quit
+  """
+
+pub type Game {
+  level: Level,
+  board: Board,
+  solved: Set<Level> = Set(),
+  pub readonly is_over: Bool = false,
+}
+
+pub fn Game.new(level: Level) -> Game { Game { level, board: Board.new(levels.puzzle_at(level)) } }
+
+pub fn Game.greeting(self) -> List<Text> { [welcome, ""] + @introduction() }
+
+fn Game.introduction(self) -> List<Text> {
+  heading: List<Text> = [
+    "Puzzle {@level} of {level_count}: {@board.puzzle.title}",
+    @board.puzzle.story,
+    "",
+  ]
+  heading + telling.scene(@board)
+}
+
+pub fn Game.respond(edit self, line: Str) -> List<Text> {
+  command = commands.parse(line) catch e { return [e.message] }
+  @obey(command) catch reason { telling.refusal(reason) }
+}
+
+fn Game.obey(edit self, command: Command) -> List<Text> {
+  // A command that's refused changes nothing, even if it names several horses.
+  claim if fails { identical(self, old self) }
+
+  match command {
+    :put(seats) => @board = with_placed(copy @board, seats)
+    :lift(horses) => @board = with_lifted(copy @board, horses)
+    :swap(first, second) => @board.swap(first, second)
+    :clear => @board.clear()
+    :look => {}
+    :ride => return @ride()
+    :hint => return [@hint()]
+    :list_puzzles => return @puzzle_list()
+    :open(level) => return @open(level)
+    :next => return @open(Level.of(@level + 1) else return ["This is the last puzzle."])
+    :help => return [help]
+    :quit => return @quit()
+  }
+
+  telling.scene(@board)
+}
+
+// The named horses all step off first, so that they can take each other's poles.
+fn with_placed(take board: Board, seats: [(Horse, Pole)]) -> Board {
+  for (horse, _) in seats {
+    if board.pole_of(horse) is not none { board.lift(horse) }
+  }
+
+  for (horse, pole) in seats { board.put(horse, pole) }
+  board
+}
+
+fn with_lifted(take board: Board, horses: [Horse]) -> Board {
+  for horse in horses { board.lift(horse) }
+  board
+}
+
+fn Game.ride(edit self) -> List<Text> {
+  outcome = @board.ride()
+  story = telling.escape(@board.puzzle.wishes, outcome)
+  if outcome.broken is not none {
+    return story + ["The keeper puts them all back as you had them. Try again, or ask for a hint."]
+  }
+
+  @solved.add(@level)
+  story + [@way_onward()]
+}
+
+fn Game.way_onward(self) -> Text {
+  if @solved.size == level_count {
+    return "That was the last of them. At dawn, the carousel turns with nobody on it."
+  }
+
+  tally = "You've solved {@solved.size} of {level_count}."
+  if @level < level_count { "{tally} Type next to go on." } else { "{tally} Try: puzzles" }
+}
+
+fn Game.hint(self) -> Text {
+  telling.hint(hints.next_hint(@board.seating, solver.solutions(@board.puzzle)))
+}
+
+fn Game.puzzle_list(self) -> List<Text> {
+  var lines = List<Text>()
+  for level in 1..=level_count {
+    puzzle = levels.puzzle_at(level)
+    label = "{if level == @level { ">" } else { "" }} {level}".pad_start(4)
+    mark = if @solved.has(level) { ", solved" } else { "" }
+    lines.push("{label}. {puzzle.title} ({puzzle.horses.size} horses{mark})")
+  }
+
+  lines + ["To play one, type its number after puzzle, as in: puzzle 4"]
+}
+
+fn Game.open(edit self, level: Level) -> List<Text> {
+  if level != @level { self = Game { ..Game.new(level), solved: @solved } }
+  @introduction()
+}
+
+fn Game.quit(edit self) -> List<Text> {
+  @is_over = true
+  ["The music winds down. You solved {@solved.size} of {level_count}."]
+}

@@ -1,0 +1,75 @@
+// Returns the answer to the last of these lines.
+fn Game.play(edit self, lines: [Str]) -> Text {
+  var answer = ""
+  for line in lines { answer = @respond(line).join("\n") }
+  answer
+}
+
+test "a lost ride leaves the horses in place, to be rearranged" {
+  var game = Game.new(1)
+  expect game.play(["pip b clover a major c", "ride"]).contains("First wish broken: 1.")
+  expect game.solved.is_empty()
+  expect game.play(["swap pip clover", "ride"]).ends_with("solved 1 of 10. Type next to go on.")
+  expect game.play(["ride"]).contains("solved 1 of 10.")
+}
+
+test "horses that are named together can take each other's poles" {
+  var game = Game.new(1)
+  _ = game.play(["pip a clover b", "pip b clover a"])
+  expect game.board.seating == Map.of_pairs([(Pole.a, Horse.clover), (:b, :pip)])
+}
+
+test "a refused line says why, and none of it is done" {
+  (line, answer) = each(
+    ("clover b dahlia a", "Pole A isn't empty: Pip is on it."),
+    ("clover b kite c", "Kite isn't in this puzzle."),
+    ("pip h", "This carousel has no pole H."),
+    ("take pip major", "Major is bolted on, and can't be moved."),
+    ("take pip clover", "Clover isn't on a pole."),
+    ("ride", "Nobody gets left behind. First place Clover, Dahlia, Button"),
+  )
+  var game = Game.new(2)
+  expect game.play(["pip a", line]) == answer
+  expect game.board.seating == Map.of_pairs([(Pole.a, Horse.pip), (:e, :major)])
+}
+
+test "a hint speaks of the horses as they're placed, and moves none" {
+  var game = Game.new(1)
+  expect game.play(["major c", "hint"]) == "Hint: keep what's there, and put Clover on B."
+  expect game.play(["pip b", "hint"])
+    == "Hint: no solution keeps them all where they are. Take Pip off."
+  expect game.play(["clover a", "hint"]) == "Hint: at least 2 horses have to move. Take Pip off."
+  expect game.play(["swap pip clover", "hint"]).ends_with("Type ride.")
+}
+
+test "a player who only does what the hints say solves every puzzle" {
+  var game = Game.new(1)
+  for level in 1..=level_count {
+    expect game.play(["puzzle {level}"]).starts_with("Puzzle {level} of 10")
+    for _ in 0..game.board.waiting().size {
+      _ = game.respond(game.play(["hint"]).cut_text("and ").1?.trim_suffix(".") else "")
+    }
+
+    expect game.play(["ride"]).contains("Every wish came true.")
+  }
+
+  expect game.play(["ride"]).ends_with("the carousel turns with nobody on it.")
+  expect game.play(["next"]) == "This is the last puzzle."
+}
+
+test "moving to another puzzle starts it afresh, and remembers what's solved" {
+  var game = Game.new(1)
+  list = game.play(["c b p a m c", "ride", "next", "puzzles"])
+  expect list.starts_with("   1. The Open Gate (3 horses, solved)\n > 2. Rusty Bolts (5 horses)\n")
+  expect game.play(["puzzle 1"]).contains("To place: Clover 1, Pip 2, Major 2")
+  expect game.play(["pip a", "puzzle 1"]).contains("To place: Clover 1, Major 2")
+}
+
+test "any commands get answers that fit a terminal" (level: Level, orders: List<Command>) {
+  var game = Game.new(level)
+  expect game.greeting().join("\n").lines().all(line => line.size <= 80)
+  for command in orders {
+    answer = game.obey(command) catch reason { telling.refusal(reason) }
+    expect not answer.is_empty() and answer.join("\n").lines().all(line => line.size <= 80)
+  }
+}
