@@ -62,7 +62,15 @@ fn Game.introduction(self) -> List<Text> {
 
 pub fn Game.respond(edit self, line: Str) -> List<Text> {
   command = commands.parse(line) catch e { return [e.message] }
-  @obey(command) catch reason { telling.refusal(reason) }
+  @obey(command) catch reason {
+    var lines = telling.refusal(reason)
+    if has_several_moves(command) { lines.push("None of them was moved.") }
+    lines
+  }
+}
+
+fn has_several_moves(command: Command) -> Bool {
+  (command is :put(seats) and seats.size > 1) or (command is :lift(horses) and horses.size > 1)
 }
 
 fn Game.obey(edit self, command: Command) -> List<Text> {
@@ -98,7 +106,7 @@ fn with_placed(take board: Board, seats: [(Horse, Pole)]) -> Board {
 }
 
 fn with_lifted(take board: Board, horses: [Horse]) -> Board {
-  for horse in horses { board.lift(horse) }
+  for horse in Set.of(horses) { board.lift(horse) }
   board
 }
 
@@ -106,7 +114,7 @@ fn Game.ride(edit self) -> List<Text> {
   outcome = @board.ride()
   story = telling.escape(@board.puzzle.wishes, outcome)
   if outcome.broken is not none {
-    return story + ["The keeper puts them all back as you had them. Try again, or ask for a hint."]
+    return story + ["They creep back to their poles. Try again, or ask for a hint."]
   }
 
   @solved.add(@level)

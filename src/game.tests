@@ -19,13 +19,17 @@ test "horses that are named together can take each other's poles" {
   expect game.board.seating == Map.of_pairs([(Pole.a, Horse.clover), (:b, :pip)])
 }
 
+test "a horse that's named twice is taken off once" {
+  expect Game.new(1).play(["pip a", "take pip pip"]).contains("To place: Clover 1, Pip 2, Major 2")
+}
+
 test "a refused line says why, and none of it is done" {
   (line, answer) = each(
-    ("clover b dahlia a", "Pole A isn't empty: Pip is on it."),
-    ("clover b kite c", "Kite isn't in this puzzle."),
+    ("clover b dahlia a", "Pole A isn't empty: Pip is on it.\nNone of them was moved."),
+    ("clover b kite c", "Kite isn't in this puzzle.\nNone of them was moved."),
     ("pip h", "This carousel has no pole H."),
-    ("take pip major", "Major is bolted on, and can't be moved."),
-    ("take pip clover", "Clover isn't on a pole."),
+    ("take pip major", "Major is bolted on, and can't be moved.\nNone of them was moved."),
+    ("take pip clover", "Clover isn't on a pole.\nNone of them was moved."),
     ("ride", "Nobody gets left behind. First place Clover, Dahlia, Button"),
   )
   var game = Game.new(2)
@@ -35,7 +39,7 @@ test "a refused line says why, and none of it is done" {
 
 test "a hint speaks of the horses as they're placed, and moves none" {
   var game = Game.new(1)
-  expect game.play(["major c", "hint"]) == "Hint: keep what's there, and put Clover on B."
+  expect game.play(["major c", "hint"]) == "Hint: so far so good. Put Clover on B."
   expect game.play(["pip b", "hint"])
     == "Hint: no solution keeps them all where they are. Take Pip off."
   expect game.play(["clover a", "hint"]) == "Hint: at least 2 horses have to move. Take Pip off."
@@ -47,7 +51,7 @@ test "a player who only does what the hints say solves every puzzle" {
   for level in 1..=level_count {
     expect game.play(["puzzle {level}"]).starts_with("Puzzle {level} of 10")
     for _ in 0..game.board.waiting().size {
-      _ = game.respond(game.play(["hint"]).cut_text("and ").1?.trim_suffix(".") else "")
+      _ = game.respond(game.play(["hint"]).cut_text("good. ").1?.trim_suffix(".") else "")
     }
 
     expect game.play(["ride"]).contains("Every wish came true.")

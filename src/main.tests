@@ -8,7 +8,7 @@ test "each line is answered before the next is typed" with scenarios {
     process = start_command("", has_terminal: true)
     expect becomes_true(1s, () => process.terminal_output().contains("Puzzle 1 of 10"))
     process.type_text("hint\n")
-    expect becomes_true(1s, () => process.terminal_output().contains("put Clover on B."))
+    expect becomes_true(1s, () => process.terminal_output().contains("Put Clover on B."))
     process.type_text("quit\n")
     expect process.wait_for_exit(1s) == 0
   })

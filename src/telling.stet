@@ -11,7 +11,7 @@ const line_width = 78
 // The carousel, the horses that still need poles, and the wishes.
 pub fn scene(board: Board) -> List<Text> {
   var lines = picture.draw(board)
-  key = if board.puzzle.bolted.is_empty() { "" } else { " A * marks a bolted horse." }
+  key = if board.puzzle.bolted.is_empty() { "" } else { " Bolted horses have a *." }
   lines.push("{opening(board.puzzle.opening)}{key}")
   waiting = board.waiting().map(horse => "{horse.title} {picture.badge(horse)}")
   if waiting.is_empty() {
@@ -124,7 +124,7 @@ fn what_went_wrong(wish: Wish, leaps: [Leap], at: Size) -> Text {
 pub fn hint(step: Hint) -> Text {
   match step {
     :ready => "Hint: they're all just where they should be. Type ride."
-    :put(horse, pole) => "Hint: keep what's there, and put {horse.title} on {pole.letter}."
+    :put(horse, pole) => "Hint: so far so good. Put {horse.title} on {pole.letter}."
     :lift(horse, 1) => "Hint: no solution keeps them all where they are. Take {horse.title} off."
     :lift(horse, count) => "Hint: at least {count} horses have to move. Take {horse.title} off."
   }
