@@ -5,6 +5,8 @@ test parse {
   "take pip and clover off" => :lift([:pip, :clover])
   "swap pip with major"     => :swap(:pip, :major)
   ""                        => :look
+  "clear"                   => :clear
+  "help"                    => :help
   "RIDE"                    => :ride
   "puzzle 10"               => :open(10)
 }

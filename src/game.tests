@@ -27,6 +27,7 @@ test "a refused line says why, and none of it is done" {
   (line, answer) = each(
     ("clover b dahlia a", "Pole A isn't empty: Pip is on it.\nNone of them was moved."),
     ("clover b kite c", "Kite isn't in this puzzle.\nNone of them was moved."),
+    ("clover b dahlia", "Give each horse a pole, as in: pip a clover b"),
     ("pip h", "This carousel has no pole H."),
     ("take pip major", "Major is bolted on, and can't be moved.\nNone of them was moved."),
     ("take pip clover", "Clover isn't on a pole.\nNone of them was moved."),
@@ -59,6 +60,11 @@ test "a player who only does what the hints say solves every puzzle" {
 
   expect game.play(["ride"]).ends_with("the carousel turns with nobody on it.")
   expect game.play(["next"]) == "This is the last puzzle."
+}
+
+test "solving the last puzzle first points to the others" {
+  answer = Game.new(10).play(["k b d z j x a e c a r h v f t y", "ride"])
+  expect answer.ends_with("You've solved 1 of 10. Try: puzzles")
 }
 
 test "moving to another puzzle starts it afresh, and remembers what's solved" {

@@ -13,8 +13,8 @@ test "every puzzle has a solution, and just one order of leaving" {
   }
 }
 
-test "in the first eight puzzles, trying every arrangement finds no other solution" {
-  puzzle = puzzle_at(each(1..=8))
+test "trying every arrangement finds no other solution" {
+  puzzle = puzzle_at(each(1..=level_count))
   expect model.arrangements(puzzle).count(seating => model.wins(puzzle, seating))
     == solver.solutions(puzzle).size
 }
