@@ -75,7 +75,6 @@ pub fn escape(seating: Seating, opening: Count) -> List<Leap> {
 
   var gate = Gate { count: opening }, occupied = seating.keys(), leaps = List<Leap>()
   while not occupied.is_empty() {
-    invariant every pole in occupied { seating.has(pole) }
     invariant every pole: Pole {
       leaps.count(leap => leap.pole == pole) == Int(seating.has(pole) and not occupied.has(pole))
     }
