@@ -13,3 +13,16 @@
 5. A hint keeps the horses that I've placed whenever some solution keeps them, and following hints always wins.
 6. Every puzzle can be solved.
 7. No horse is on two poles, a bolted horse never moves, and a move that's refused changes nothing.
+
+## Other rules
+- Each puzzle gives its own opening count, which starts at pole A, going forward, in the outer ring.
+- A count starts at the spoke after the one that was just left. It may go around several times, and the horse that ends up leaping is counted each time that it goes by.
+- If the ring to be counted is empty, the count goes on in the other. So a jump to an empty ring does nothing.
+- A horse has the same number and trick in every puzzle.
+- Besides the foals' and the leader's wishes, a horse may wish to leave in a given place, or at any time after another.
+- Some horses start bolted to their poles, and some puzzles have a pole to spare.
+- A ride is refused until every horse has a pole. It's told to its end even after a wish is broken, and leaves the arrangement as it was.
+- A horse can only be put on an empty pole, but horses named on one line may take each other's poles. If a line puts a horse on two poles, it ends on the later one.
+- A hint moves nothing and costs nothing. It places the waiting horse that would leave soonest. If no solution keeps the placed horses, it names one to take off, from a solution that moves the fewest.
+- Every puzzle is open from the start. Leaving one forgets its arrangement, and nothing is saved between runs.
+- The game exits with 0 at `quit` or the end of its input, 1 if its input can't be read, and 2 for a wrong command line.
