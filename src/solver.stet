@@ -12,6 +12,7 @@ type Attempt {
   loose: List<Horse>,        // The horses that are yet to be given a pole.
   seating: Seating = Map(),  // The horses that have leapt, in that order.
 }
+  claim @occupied.all_distinct(pole => pole)
 
 // Each solution's entries are in the order that its horses leave.
 pub fn solutions(puzzle: Puzzle) -> List<Seating> {
@@ -31,6 +32,11 @@ pub fn solutions(puzzle: Puzzle) -> List<Seating> {
 
 // Every way to choose `size` of the poles.
 fn selections(poles: [Pole], size: Size) -> List<List<Pole>> {
+  proved require poles.all_distinct(pole => pole)
+  claim every used in result {
+    used.size == size and used.all_distinct(pole => pole) and every pole in used { poles.has(pole) }
+  }
+
   if size == 0 { return [[]] }
   first = poles.first() else return []
   selections(poles[1..], size - 1).map(rest => [first] + rest) + selections(poles[1..], size)
