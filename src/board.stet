@@ -2,8 +2,8 @@
 import ./horses { Horse }
 import ./poles { Pole, Seating }
 import ./puzzle { Puzzle }
-import ./ride { Leap }
-import ./wishes { Broken, first_broken, has_no_repeats, is_met }
+import ./ride { Leap, counted_out, order_of }
+import ./wishes { Broken, first_broken, has_no_repeats, is_broken_at, is_met }
 
 pub type Board { pub readonly puzzle: Puzzle, pub readonly seating: Seating }
   claim every pole, horse in @seating { @puzzle.poles.has(pole) and @puzzle.horses.has(horse) }
@@ -87,6 +87,9 @@ pub fn Board.clear(edit self) { @seating = @puzzle.bolted }
 pub fn Board.ride(self) -> Outcome {
   claim succeeds == @puzzle.horses.all(horse => @pole_of(horse) is not none)
 
+  // It's the player's seating that rides, from the puzzle's opening count.
+  claim if succeeds { result.leaps == counted_out(@seating, @puzzle.opening) }
+
   // Each horse leaves exactly once.
   claim if succeeds {
     every horse: Horse {
@@ -98,6 +101,17 @@ pub fn Board.ride(self) -> Outcome {
   claim if succeeds {
     (result.broken is none)
       == every wish in @puzzle.wishes { is_met(wish, result.leaps.map(leap => leap.horse)) }
+  }
+
+  claim (succeeds and result.broken is none) == @puzzle.is_won_by(@seating)
+
+  // The wish that's picked out really isn't met. It was lost at the leap that's named, and no wish
+  // was lost sooner.
+  claim if succeeds and result.broken is some(broken) {
+    broken.wish_at < @puzzle.wishes.size
+      and not is_met(@puzzle.wishes[broken.wish_at], order_of(result.leaps))
+      and is_broken_at(@puzzle.wishes[broken.wish_at], order_of(result.leaps), broken.leap_at)
+      and broken.is_first(@puzzle.wishes, order_of(result.leaps))
   }
 
   waiting = @waiting()

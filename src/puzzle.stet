@@ -1,7 +1,8 @@
 // What a puzzle gives the player.
 import ./horses { Count, Horse }
 import ./poles { Pole, Seating }
-import ./wishes { Wish }
+import ./ride { counted_out, order_of }
+import ./wishes { Wish, is_met }
 
 // There may be more poles than horses. Those that are left over stay empty.
 pub data Puzzle {
@@ -31,4 +32,23 @@ pub fn fits(seating: Seating, poles: [Pole], horses: [Horse]) -> Bool {
       and horses.has(horse)
       and seating.all((other_pole, other) => other != horse or other_pole == pole)
   })
+}
+
+// Whether every horse that's placed is on the same pole in the seating.
+pub spec fn keeps(seating: Seating, placed: Seating) -> Bool {
+  every pole, horse in placed { seating.get(pole) == horse }
+}
+
+// Whether each of the puzzle's horses is on one of its poles, with the bolted ones where they
+// began.
+pub spec fn Puzzle.is_arranged(self, seating: Seating) -> Bool {
+  fits(seating, @poles, @horses) and keeps(seating, @bolted) and every horse in @horses {
+    any pole in @poles { seating.get(pole) == horse }
+  }
+}
+
+// What it means to win. The ride, the solver and the hints are all judged by this.
+pub spec fn Puzzle.is_won_by(self, seating: Seating) -> Bool {
+  @is_arranged(seating)
+    and every wish in @wishes { is_met(wish, order_of(counted_out(seating, @opening))) }
 }

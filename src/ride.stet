@@ -69,6 +69,8 @@ pub spec fn counted_out(seating: Seating, opening: Count) -> [Leap] {
   start.leaps(seating, seating.keys())
 }
 
+pub spec fn order_of(leaps: [Leap]) -> [Horse] { leaps.map(leap => leap.horse) }
+
 // How many spokes the ride turns to bring this pole to the gate.
 fn Gate.distance(self, pole: Pole) -> Int {
   claim 1 <= result <= spoke_count

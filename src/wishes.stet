@@ -48,8 +48,23 @@ pub fn Wish.is_broken_by(self, gone: [Horse], horse: Horse, is_last: Bool) -> Bo
   }
 }
 
-spec fn is_broken_at(wish: Wish, order: [Horse], at: Int) -> Bool {
+pub spec fn is_broken_at(wish: Wish, order: [Horse], at: Int) -> Bool {
   0 <= at < order.size and wish.is_broken_by(order[..at], order[at], at == order.size - 1)
+}
+
+// No wish was lost at an earlier leap than this one, or at the same leap and higher in the list.
+pub spec fn Broken.is_first(self, wishes: [Wish], order: [Horse]) -> Bool {
+  (every at in 0..@leap_at {
+    every wish in wishes { not is_broken_at(wish, order, at) }
+  }) and every at, wish in wishes { at >= @wish_at or not is_broken_at(wish, order, @leap_at) }
+}
+
+// A leap is only blamed if it's too late by then: no escape that begins the same way meets the
+// wish.
+pub proof fn is_lost_for_good(wish: Wish, order: [Horse], at: Int, other: [Horse]) {
+  require is_broken_at(wish, order, at)
+  require other.size == order.size, other[..at + 1] == order[..at + 1], has_no_repeats(other)
+  claim not is_met(wish, other)
 }
 
 // Returns the wish that's lost soonest. Of several that one leap loses, it's the first in the list.
@@ -68,11 +83,7 @@ pub fn first_broken(wishes: [Wish], order: [Horse]) -> Broken? {
     not is_met(wishes[broken.wish_at], order)
   }
 
-  claim if result is some(broken) {
-    every at in 0..broken.leap_at {
-      every wish in wishes { not is_broken_at(wish, order, at) }
-    }
-  }
+  claim if result is some(broken) { broken.is_first(wishes, order) }
 
   for leap_at, horse in order {
     is_last = leap_at == order.size - 1
