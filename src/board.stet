@@ -1,7 +1,7 @@
 // A puzzle as the player has arranged it so far, and the moves that change it.
 import ./horses { Horse }
 import ./poles { Pole, Seating }
-import ./puzzle { Puzzle }
+import ./puzzle { Puzzle, keeps }
 import ./ride { Leap, counted_out, order_of }
 import ./wishes { Broken, first_broken, has_no_repeats, is_broken_at, is_met }
 
@@ -25,7 +25,28 @@ pub type Refusal =
 // The player has won if no wish is broken.
 pub data Outcome { leaps: List<Leap>, broken: Broken? }
 
-pub fn Board.new(puzzle: Puzzle) -> Board { Board { puzzle, seating: puzzle.bolted } }
+pub fn Board.new(puzzle: Puzzle) -> Board {
+  claim identical(result.puzzle, puzzle) and result.seating == puzzle.bolted
+
+  Board { puzzle, seating: puzzle.bolted }
+}
+
+pub spec fn Board.is_placed(self, horse: Horse) -> Bool {
+  any _, other in @seating { other == horse }
+}
+
+// Whether the horse is in this puzzle, and isn't bolted.
+pub spec fn Board.is_loose(self, horse: Horse) -> Bool {
+  @puzzle.horses.has(horse) and every _, bolted in @puzzle.bolted { bolted != horse }
+}
+
+pub spec fn Board.can_put(self, horse: Horse, pole: Pole) -> Bool {
+  @is_loose(horse)
+    and @puzzle.poles.has(pole)
+    and (not @seating.has(pole) or @seating.get(pole) == horse)
+}
+
+pub spec fn Board.can_lift(self, horse: Horse) -> Bool { @is_loose(horse) and @is_placed(horse) }
 
 pub fn Board.pole_of(self, horse: Horse) -> Pole? {
   claim if result is some(pole) { @seating.get(pole) == horse }
@@ -38,6 +59,10 @@ pub fn Board.pole_of(self, horse: Horse) -> Pole? {
 
 // The horses that have no pole yet.
 pub fn Board.waiting(self) -> List<Horse> {
+  claim every horse: Horse {
+    result.has(horse) == (@puzzle.horses.has(horse) and not @is_placed(horse))
+  }
+
   @puzzle.horses.filter(horse => @pole_of(horse) is none)
 }
 
@@ -51,9 +76,15 @@ fn Board.find_movable(self, horse: Horse) -> Pole? {
 
 // Puts a horse on an empty pole. If it was on another, it leaves that one.
 pub fn Board.put(edit self, horse: Horse, pole: Pole) {
+  claim succeeds == (old self).can_put(horse, pole)
+  claim identical(@puzzle, old @puzzle)
   claim if fails { identical(self, old self) } else { @seating.get(pole) == horse }
   claim every other_pole, other in old @seating {
     other == horse or @seating.get(other_pole) == other
+  }
+
+  claim every other_pole, other in @seating {
+    other_pole == pole or (old @seating).get(other_pole) == other
   }
 
   from = @find_movable(horse)
@@ -65,15 +96,28 @@ pub fn Board.put(edit self, horse: Horse, pole: Pole) {
 
 // Takes a horse off its pole.
 pub fn Board.lift(edit self, horse: Horse) {
+  claim succeeds == (old self).can_lift(horse)
+  claim identical(@puzzle, old @puzzle)
   claim if fails { identical(self, old self) } else { @pole_of(horse) is none }
   claim every pole, other in old @seating { other == horse or @seating.get(pole) == other }
+  claim keeps(old @seating, @seating)
 
   pole = @find_movable(horse) else fail Refusal.not_placed(horse)
   @seating.swap_remove(pole)
 }
 
 pub fn Board.swap(edit self, first: Horse, second: Horse) {
+  claim succeeds == ((old self).can_lift(first) and (old self).can_lift(second))
+  claim identical(@puzzle, old @puzzle)
   claim if fails { identical(self, old self) }
+
+  // The two change places, and every other pole is left as it was.
+  claim if succeeds {
+    every pole: Pole {
+      had = (old @seating).get(pole)
+      @seating.get(pole) == if had == first { second } else if had == second { first } else { had }
+    }
+  }
 
   first_pole = @find_movable(first) else fail Refusal.not_placed(first)
   second_pole = @find_movable(second) else fail Refusal.not_placed(second)
@@ -81,7 +125,11 @@ pub fn Board.swap(edit self, first: Horse, second: Horse) {
   @seating[second_pole] = first
 }
 
-pub fn Board.clear(edit self) { @seating = @puzzle.bolted }
+pub fn Board.clear(edit self) {
+  claim identical(@puzzle, old @puzzle) and @seating == @puzzle.bolted
+
+  @seating = @puzzle.bolted
+}
 
 // Runs the ride, which leaves the board as it is.
 pub fn Board.ride(self) -> Outcome {
