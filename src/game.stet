@@ -46,8 +46,22 @@ pub type Game {
   solved: Set<Level> = Set(),
   pub readonly is_over: Bool = false,
 }
+  // The puzzle that a win is counted for is the one on the board.
+  claim identical(@board.puzzle, levels.puzzle_at(@level))
 
-pub fn Game.new(level: Level) -> Game { Game { level, board: Board.new(levels.puzzle_at(level)) } }
+pub fn Game.new(level: Level) -> Game {
+  claim result.level == level and result.solved.is_empty()
+
+  Game { level, board: Board.new(levels.puzzle_at(level)) }
+}
+
+// Whether the same puzzles are solved as before, plus the one that was just won, if it was ridden.
+spec fn Game.is_scored_from(self, before: Game, has_ridden: Bool) -> Bool {
+  is_win = has_ridden and before.board.puzzle.is_won_by(before.board.seating)
+  every level: Level {
+    @solved.has(level) == (before.solved.has(level) or (is_win and level == before.level))
+  }
+}
 
 pub fn Game.greeting(self) -> List<Text> { [welcome, ""] + @introduction() }
 
@@ -61,6 +75,9 @@ fn Game.introduction(self) -> List<Text> {
 }
 
 pub fn Game.respond(edit self, line: Str) -> List<Text> {
+  // A winning ride marks its puzzle solved. Nothing else marks one, and nothing unmarks one.
+  claim @is_scored_from(old self, commands.parse(line) returns :ride)
+
   command = commands.parse(line) catch e { return [e.message] }
   @obey(command) catch reason {
     var lines = telling.refusal(reason)
@@ -76,6 +93,12 @@ fn has_several_moves(command: Command) -> Bool {
 fn Game.obey(edit self, command: Command) -> List<Text> {
   // A command that's refused changes nothing, even if it names several horses.
   claim if fails { identical(self, old self) }
+  claim @is_scored_from(old self, command is :ride)
+
+  // Only a move or a change of puzzle touches the board. A ride or a hint doesn't.
+  claim if command is :ride | :hint | :look | :list_puzzles | :help | :quit {
+    identical(@board, old @board)
+  }
 
   match command {
     :put(seats) => @board = with_placed(copy @board, seats)
