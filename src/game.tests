@@ -1,3 +1,8 @@
+import random
+import ./model
+import ./poles { Seating }
+import ./puzzle { Puzzle }
+
 // Returns the answer to the last of these lines.
 fn Game.play(edit self, lines: [Str]) -> Text {
   var answer = ""
@@ -82,4 +87,79 @@ test "any commands get answers that fit a terminal" (level: Level, orders: List<
     answer = game.obey(command) catch reason { telling.refusal(reason) }
     expect not answer.is_empty() and answer.join("\n").lines().all(line => line.size <= 80)
   }
+}
+
+// Returns a line to type, and the model's seating after it. Now and then the line names a horse or
+// a pole that isn't in the puzzle.
+fn random_move(puzzle: Puzzle, seating: Seating, edit rng: random.Rng) -> (Text, Seating?) {
+  is_stray = rng.below(8) == 0
+  horses: List<Horse> = if is_stray { Horse.all } else { puzzle.horses }
+  poles: List<Pole> = if is_stray { Pole.all } else { puzzle.poles }
+  var seats = List<(Horse, Pole)>()
+  for _ in 0..rng.between(1, 3) {
+    seats.push((horses[rng.below(horses.size)], poles[rng.below(poles.size)]))
+  }
+
+  named = seats.map(seat => seat.0)
+  (first, last) = (named[0], named[named.size - 1])
+  match rng.below(20) {
+    0 => ("clear", puzzle.bolted)
+    1..=2 => ("take {named.map(horse => horse.name).join(" ")}", model.lift(puzzle, seating, named))
+    3..=6 => ("swap {first.name} {last.name}", model.swap_horses(puzzle, seating, first, last))
+    else => (
+      seats.map(seat => "{seat.0.name} {seat.1.name}").join(" "),
+      model.put(puzzle, seating, seats),
+    )
+  }
+}
+
+test "typed moves are made, refused and drawn as the model says" (level: Level, seed: u64) {
+  var game = Game.new(level), rng = random.new(seed)
+  puzzle = levels.puzzle_at(level)
+  var seating = puzzle.bolted
+  for _ in 0..40 {
+    (line, moved) = random_move(puzzle, seating, edit rng)
+    answer = game.play([line])
+    expect answer.contains("GATE") == (moved is not none)
+    if moved is some(next) {
+      seating = next
+      for pole in puzzle.poles {
+        expect answer.contains(" {pole.letter} {seating.get(pole)?.title else "____"}")
+      }
+    }
+
+    expect game.board.seating == seating
+  }
+}
+
+test "the ride that's printed is the model's, and so is its verdict" (level: Level, seed: u64) {
+  var game = Game.new(level), rng = random.new(seed)
+  puzzle = levels.puzzle_at(level)
+  loose = game.board.waiting()
+  poles = rng.sample(puzzle.poles.filter(pole => not puzzle.bolted.has(pole)), loose.size)
+  for i, horse in loose { _ = game.play(["{horse.name} {poles[i].name}"]) }
+  seating = game.board.seating
+  answer = game.play(["ride"])
+
+  leaps = model.escape(seating, puzzle.opening)
+  told = answer.lines().filter(line => line.contains(" leaps from "))
+  expect told.size == leaps.size
+  for at, (passed, horse) in leaps {
+    names = passed.map(other => "{other.title}... ").join("")
+    pole = puzzle.poles.first_where(pole => seating.get(pole) == horse) else panic("it was placed")
+    expect told[at].trim()
+      == "{at + 1}. {names}{horse.title.upper_ascii()} leaps from {pole.letter}!"
+  }
+
+  is_won = model.wins(puzzle, seating)
+  expect answer.contains("Every wish came true.") == is_won
+  expect answer.contains("First wish broken: ") == not is_won
+  for at, wish in puzzle.wishes {
+    if model.is_met(wish, leaps.map(leap => leap.1)) {
+      expect not answer.contains("First wish broken: {at + 1}.")
+      expect not answer.contains("That breaks wish {at + 1}.")
+    }
+  }
+
+  expect game.play(["puzzles"]).count(", solved") == Int(is_won)
 }

@@ -79,3 +79,37 @@ pub fn arrangements(puzzle: Puzzle) -> List<Seating> {
 
   all
 }
+
+fn is_loose(puzzle: Puzzle, horse: Horse) -> Bool {
+  puzzle.horses.has(horse) and not puzzle.bolted.values().has(horse)
+}
+
+// Each of these moves returns none if it's refused.
+pub fn put(puzzle: Puzzle, seating: Seating, seats: [(Horse, Pole)]) -> Seating? {
+  var next = seating.filter((_, horse) => not seats.any(seat => seat.0 == horse))
+  for (horse, pole) in seats {
+    next.retain((_, other) => other != horse)
+    if not is_loose(puzzle, horse) or not puzzle.poles.has(pole) or next.has(pole) { return none }
+    next[pole] = horse
+  }
+
+  next
+}
+
+pub fn lift(puzzle: Puzzle, seating: Seating, horses: [Horse]) -> Seating? {
+  if not horses.all(horse => is_loose(puzzle, horse) and seating.values().has(horse)) {
+    return none
+  }
+
+  seating.filter((_, horse) => not horses.has(horse))
+}
+
+pub fn swap_horses(puzzle: Puzzle, seating: Seating, first: Horse, second: Horse) -> Seating? {
+  var next = try lift(puzzle, seating, [first, second])
+  for pole, horse in seating {
+    if horse == first { next[pole] = second }
+    if horse == second { next[pole] = first }
+  }
+
+  next
+}
