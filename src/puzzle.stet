@@ -39,6 +39,15 @@ pub spec fn keeps(seating: Seating, placed: Seating) -> Bool {
   every pole, horse in placed { seating.get(pole) == horse }
 }
 
+// Whether the seating has only this puzzle's poles and horses, and no horse twice.
+pub spec fn Puzzle.has_room_for(self, seating: Seating) -> Bool {
+  every pole, horse in seating {
+    @poles.has(pole)
+      and @horses.has(horse)
+      and every other_pole, other in seating { other != horse or other_pole == pole }
+  }
+}
+
 // Whether each of the puzzle's horses is on one of its poles, with the bolted ones where they
 // began.
 pub spec fn Puzzle.is_arranged(self, seating: Seating) -> Bool {

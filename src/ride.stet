@@ -42,6 +42,7 @@ pub spec fn Gate.is_next(self, occupied: [Pole], from: Spoke, pole: Pole) -> Boo
 
 // The pole that's at the gate when this many horses have gone by, one after another.
 pub spec fn Gate.arrival(self, occupied: [Pole], gone_by: Int) -> Pole {
+  opaque
   from = if gone_by <= 0 { @spoke } else { @arrival(occupied, gone_by - 1).spoke }
 
   // Only an empty carousel has no next pole, and no claim asks about that one.
@@ -50,6 +51,8 @@ pub spec fn Gate.arrival(self, occupied: [Pole], gone_by: Int) -> Pole {
 
 // The leaps that the rule gives from this gate on, until the occupied poles are empty.
 pub spec fn Gate.leaps(self, seating: Seating, occupied: [Pole]) -> [Leap] {
+  opaque
+
   decreases occupied.size
 
   pole = @arrival(occupied, @count)

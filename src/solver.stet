@@ -1,9 +1,12 @@
 // Finds every winning arrangement. It follows the ride, and only chooses a pole's horse when the
 // count lands there, so it can drop an attempt at the first leap that breaks a wish.
+part proofs/solver
+
 import ./horses { Horse }
 import ./poles { Pole, Seating }
-import ./puzzle { Puzzle }
-import ./ride { Gate }
+import ./puzzle { Puzzle, keeps }
+import ./ride { Gate, counted_out, horse_on, order_of }
+import ./wishes { has_no_repeats, is_broken_at, is_met }
 
 // An escape that has broken no wish so far.
 type Attempt {
@@ -14,16 +17,38 @@ type Attempt {
 }
   claim @occupied.all_distinct(pole => pole)
 
-// Each solution's entries are in the order that its horses leave.
+// A winning arrangement, whose entries are in the order that its horses leave.
+pub spec fn is_solution(puzzle: Puzzle, seating: Seating) -> Bool {
+  puzzle.is_won_by(seating) and seating.values() == order_of(counted_out(seating, puzzle.opening))
+}
+
 pub fn solutions(puzzle: Puzzle) -> List<Seating> {
+  claim terminates
+
+  // All that's found wins, and nothing that wins is missed.
+  claim every seating in result { is_solution(puzzle, seating) }
+  claim every seating: Seating {
+    if puzzle.is_won_by(seating) { result.has(seating) }
+  }
+
   loose = puzzle.horses.filter(horse => not puzzle.bolted.values().has(horse))
   free = puzzle.poles.filter(pole => not puzzle.bolted.has(pole))
   gate = Gate { count: puzzle.opening }
   var found = List<Seating>()
 
   // Empty poles change the count from the start, so they have to be chosen first.
-  for used in selections(free, loose.size) {
+  choices = selections(free, loose.size)
+  proof winners_are_selected(puzzle, free, loose)
+  for at, used in choices {
+    invariant every seating in found { is_solution(puzzle, seating) }
+    invariant every seating: Seating {
+      if puzzle.is_won_by(seating) and choices[..at].has(free.filter(pole => seating.has(pole))) {
+        found.has(seating)
+      }
+    }
+
     start = Attempt { gate, occupied: puzzle.bolted.keys() + used, loose: copy loose }
+    proof starts_on_course(puzzle, start, free, used)
     finish(puzzle, start, edit found)
   }
 
@@ -37,6 +62,12 @@ fn selections(poles: [Pole], size: Size) -> List<List<Pole>> {
     used.size == size and used.all_distinct(pole => pole) and every pole in used { poles.has(pole) }
   }
 
+  claim every seating: Seating {
+    if poles.count(pole => seating.has(pole)) == size {
+      result.has(poles.filter(pole => seating.has(pole)))
+    }
+  }
+
   if size == 0 { return [[]] }
   first = poles.first() else return []
   selections(poles[1..], size - 1).map(rest => [first] + rest) + selections(poles[1..], size)
@@ -44,7 +75,17 @@ fn selections(poles: [Pole], size: Size) -> List<List<Pole>> {
 
 // Adds to `found` each solution that begins with this attempt.
 fn finish(puzzle: Puzzle, attempt: Attempt, edit found: List<Seating>) {
+  proved require attempt.is_on_course(puzzle)
+  proved require every seating in found { is_solution(puzzle, seating) }
+  claim every seating in found { is_solution(puzzle, seating) }
+  claim every seating: Seating {
+    if (old found).has(seating) or attempt.can_win_as(puzzle, seating) { found.has(seating) }
+  }
+
+  decreases attempt.occupied.size
+
   if attempt.occupied.is_empty() {
+    proof finished_attempt_wins(puzzle, attempt)
     found.push(attempt.seating)
     return
   }
@@ -58,13 +99,27 @@ fn finish(puzzle: Puzzle, attempt: Attempt, edit found: List<Seating>) {
 
   gone = attempt.seating.values()
   is_last = attempt.occupied.size == 1
-  for horse in candidates {
+  proof winners_are_tried(puzzle, attempt, pole)
+  for at, horse in candidates {
+    invariant every seating in found { is_solution(puzzle, seating) }
+    invariant every seating: Seating {
+      if (old found).has(seating)
+          or (attempt.can_win_as(puzzle, seating)
+            and candidates[..at].has(horse_on(seating, pole))) {
+        found.has(seating)
+      }
+    }
+
     if puzzle.wishes.any(wish => wish.is_broken_by(gone, horse, is_last)) { continue }
-    finish(puzzle, attempt.after(horse, pole), edit found)
+    next = attempt.after(horse, pole)
+    proof stays_on_course(puzzle, attempt, next, horse, pole)
+    finish(puzzle, next, edit found)
   }
 }
 
 fn Attempt.after(self, horse: Horse, pole: Pole) -> Attempt {
+  claim if not @seating.has(pole) { result.follows(self, horse, pole) }
+
   var seating = @seating
   seating[pole] = horse
   Attempt {

@@ -67,6 +67,12 @@ pub proof fn is_lost_for_good(wish: Wish, order: [Horse], at: Int, other: [Horse
   claim not is_met(wish, other)
 }
 
+pub proof fn is_met_unless_broken(wish: Wish, order: [Horse]) {
+  require has_no_repeats(order), order.has(wish.owner())
+  require every at in 0..order.size { not is_broken_at(wish, order, at) }
+  claim is_met(wish, order)
+}
+
 // Returns the wish that's lost soonest. Of several that one leap loses, it's the first in the list.
 pub fn first_broken(wishes: [Wish], order: [Horse]) -> Broken? {
   // Nothing is reported exactly when every wish is met.

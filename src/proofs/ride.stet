@@ -56,3 +56,108 @@ proof fn first_leap(gate: Gate, seating: Seating, occupied: [Pole], leap: Leap) 
   prove leap.passed
     == range_list(0, gate.count).map(gone_by => horse_on(seating, gate.arrival(occupied, gone_by)))
 }
+
+proof fn some_pole_is_next(gate: Gate, occupied: [Pole], from: Spoke) {
+  require not occupied.is_empty()
+  claim any pole in occupied { gate.is_next(occupied, from, pole) }
+
+  counted = occupied.filter(pole => gate.is_counted(occupied, pole))
+  prove any pole in occupied { gate.is_counted(occupied, pole) }
+  prove not counted.is_empty()
+  has_nearest(gate, counted, from)
+}
+
+proof fn has_nearest(gate: Gate, poles: [Pole], from: Spoke) {
+  require not poles.is_empty()
+  claim any pole in poles {
+    every other in poles { gate.gap(from, pole) <= gate.gap(from, other) }
+  }
+
+  if poles.size > 1 { has_nearest(gate, poles[..poles.size - 1], from) }
+}
+
+// The count never stops on an empty pole.
+pub proof fn skips_empty_poles(gate: Gate, occupied: [Pole], gone_by: Int) {
+  require not occupied.is_empty()
+  claim gate.is_counted(occupied, gate.arrival(occupied, gone_by))
+
+  some_pole_is_next(
+    gate,
+    occupied,
+    if gone_by <= 0 { gate.spoke } else { gate.arrival(occupied, gone_by - 1).spoke },
+  )
+}
+
+proof fn same_arrival(gate: Gate, one: [Pole], two: [Pole], gone_by: Int) {
+  require every pole: Pole { one.has(pole) == two.has(pole) }, not one.is_empty()
+  claim gate.arrival(one, gone_by) == gate.arrival(two, gone_by)
+
+  if gone_by > 0 { same_arrival(gate, one, two, gone_by - 1) }
+  from = if gone_by <= 0 { gate.spoke } else { gate.arrival(one, gone_by - 1).spoke }
+  some_pole_is_next(gate, one, from)
+  pole = gate.arrival(one, gone_by)
+  prove gate.is_next(one, from, pole)
+  only_one_is_next(gate, two, from, pole)
+}
+
+// It doesn't matter in what order the occupied poles are listed.
+pub proof fn same_leaps(gate: Gate, seating: Seating, one: [Pole], two: [Pole]) {
+  require every pole: Pole { one.has(pole) == two.has(pole) }
+  claim gate.leaps(seating, one) == gate.leaps(seating, two)
+  decreases one.size
+
+  if not one.is_empty() {
+    prove every gone_by in 0..=gate.count {
+      gate.arrival(one, gone_by) == gate.arrival(two, gone_by)
+    } by {
+      same_arrival(gate, one, two, gone_by)
+    }
+
+    pole = gate.arrival(one, gate.count)
+    skips_empty_poles(gate, one, gate.count)
+    same_leaps(
+      gate.after(horse_on(seating, pole), pole),
+      seating,
+      one.filter(other => other != pole),
+      two.filter(other => other != pole),
+    )
+    leap = gate.leaps(seating, one)[0]
+    first_leap(gate, seating, one, leap)
+    first_leap(gate, seating, two, leap)
+  }
+}
+
+// The rule empties no pole twice, and goes on while any has a horse.
+pub proof fn leaps_are_distinct(gate: Gate, seating: Seating, occupied: [Pole]) {
+  claim gate.leaps(seating, occupied).size <= occupied.size
+  claim gate.leaps(seating, occupied).is_empty() == occupied.is_empty()
+  claim every leap in gate.leaps(seating, occupied) {
+    occupied.has(leap.pole) and leap.horse == horse_on(seating, leap.pole)
+  }
+
+  claim gate.leaps(seating, occupied).all_distinct(leap => leap.pole)
+  decreases occupied.size
+
+  if not occupied.is_empty() {
+    pole = gate.arrival(occupied, gate.count)
+    skips_empty_poles(gate, occupied, gate.count)
+    leaps_are_distinct(
+      gate.after(horse_on(seating, pole), pole),
+      seating,
+      occupied.filter(other => other != pole),
+    )
+  }
+}
+
+pub proof fn first_to_leave(
+  gate: Gate,
+  seating: Seating,
+  occupied: [Pole],
+  horse: Horse,
+  pole: Pole,
+) {
+  require pole == gate.arrival(occupied, gate.count), occupied.has(pole), seating.get(pole) == horse
+  claim order_of(gate.leaps(seating, occupied))
+    == [horse]
+      + order_of(gate.after(horse, pole).leaps(seating, occupied.filter(other => other != pole)))
+}
