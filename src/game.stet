@@ -5,7 +5,6 @@ import ./hints
 import ./horses { Horse }
 import ./levels { Level, level_count }
 import ./poles { Pole }
-import ./solver
 import ./telling
 
 const welcome = """
@@ -153,9 +152,7 @@ fn Game.way_onward(self) -> Text {
   if @level < level_count { "{tally} Type next to go on." } else { "{tally} Try: puzzles" }
 }
 
-fn Game.hint(self) -> Text {
-  telling.hint(hints.next_hint(@board.seating, solver.solutions(@board.puzzle)))
-}
+fn Game.hint(self) -> Text { telling.hint(hints.for_board(@board)) }
 
 fn Game.puzzle_list(self) -> List<Text> {
   var lines = List<Text>()

@@ -1,8 +1,6 @@
 import random
-import ./board { Board }
 import ./levels { Level }
 import ./model
-import ./solver
 
 const two_solutions: List<Seating> = [
   Map.of_pairs([(Pole.b, Horse.clover), (:a, :pip), (:c, :major)]),

@@ -58,6 +58,7 @@ pub spec fn Puzzle.is_arranged(self, seating: Seating) -> Bool {
 
 // What it means to win. The ride, the solver and the hints are all judged by this.
 pub spec fn Puzzle.is_won_by(self, seating: Seating) -> Bool {
+  opaque
   @is_arranged(seating)
     and every wish in @wishes { is_met(wish, order_of(counted_out(seating, @opening))) }
 }

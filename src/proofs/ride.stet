@@ -100,10 +100,13 @@ proof fn same_arrival(gate: Gate, one: [Pole], two: [Pole], gone_by: Int) {
   only_one_is_next(gate, two, from, pole)
 }
 
-// It doesn't matter in what order the occupied poles are listed.
-pub proof fn same_leaps(gate: Gate, seating: Seating, one: [Pole], two: [Pole]) {
-  require every pole: Pole { one.has(pole) == two.has(pole) }
-  claim gate.leaps(seating, one) == gate.leaps(seating, two)
+// It doesn't matter in what order the horses were placed, or the occupied poles are listed.
+pub proof fn same_leaps(gate: Gate, seating: Seating, twin: Seating, one: [Pole], two: [Pole]) {
+  require every pole: Pole {
+    seating.get(pole) == twin.get(pole) and one.has(pole) == two.has(pole)
+  }
+
+  claim gate.leaps(seating, one) == gate.leaps(twin, two)
   decreases one.size
 
   if not one.is_empty() {
@@ -118,12 +121,13 @@ pub proof fn same_leaps(gate: Gate, seating: Seating, one: [Pole], two: [Pole]) 
     same_leaps(
       gate.after(horse_on(seating, pole), pole),
       seating,
+      twin,
       one.filter(other => other != pole),
       two.filter(other => other != pole),
     )
     leap = gate.leaps(seating, one)[0]
     first_leap(gate, seating, one, leap)
-    first_leap(gate, seating, two, leap)
+    first_leap(gate, twin, two, leap)
   }
 }
 

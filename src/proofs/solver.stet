@@ -109,7 +109,8 @@ proof fn starts_on_course(puzzle: Puzzle, start: Attempt, free: [Pole], used: [P
       counted_out(seating, puzzle.opening) == start.gate.leaps(seating, start.occupied)
     }
   } by {
-    ride.same_leaps(start.gate, seating, seating.keys(), start.occupied)
+    prove every pole: Pole { seating.keys().has(pole) == start.occupied.has(pole) }
+    ride.same_leaps(start.gate, seating, seating, seating.keys(), start.occupied)
   }
 
   prove start.has_followed_the_ride(puzzle)
