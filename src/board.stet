@@ -87,6 +87,10 @@ pub fn Board.put(edit self, horse: Horse, pole: Pole) {
     other_pole == pole or (old @seating).get(other_pole) == other
   }
 
+  claim if succeeds {
+    @seating.size == old @seating.size + Int(not (old self).is_placed(horse))
+  }
+
   from = @find_movable(horse)
   if not @puzzle.poles.has(pole) { fail Refusal.no_such_pole(pole) }
   if @seating.get(pole) is some(other) and other != horse { fail Refusal.occupied(pole, other) }
@@ -101,6 +105,7 @@ pub fn Board.lift(edit self, horse: Horse) {
   claim if fails { identical(self, old self) } else { @pole_of(horse) is none }
   claim every pole, other in old @seating { other == horse or @seating.get(pole) == other }
   claim keeps(old @seating, @seating)
+  claim if succeeds { @seating.size == old @seating.size - 1 }
 
   pole = @find_movable(horse) else fail Refusal.not_placed(horse)
   @seating.swap_remove(pole)

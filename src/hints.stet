@@ -118,3 +118,29 @@ fn next_hint(placed: Seating, solutions: [Seating]) -> Hint {
 
   :ready
 }
+
+// A player who does just what each hint says, from any start, has no move refused, and wins. The
+// game never calls this. It's here for its claims, since a lemma can't make moves.
+pub fn following_hints_wins(take board: Board) -> Bool {
+  claim terminates
+  claim succeeds and result
+
+  while for_board(board) is :lift(horse, _) {
+    decreases board.seating.size
+
+    board.lift(horse)
+  }
+
+  while for_board(board) is :put(horse, pole) {
+    invariant any winner: Seating {
+      board.puzzle.is_won_by(winner) and keeps(winner, board.seating)
+    }
+
+    decreases board.puzzle.poles.size - board.seating.size
+
+    board.put(horse, pole)
+    proof pigeonhole(board.seating.keys(), each => each, board.puzzle.poles)
+  }
+
+  for_board(board) is :ready and board.ride().broken is none
+}

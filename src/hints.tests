@@ -103,6 +103,7 @@ test "where several solutions compete, hints lead to a nearest one" (seed: u64, 
   }
 
   check_each_hint(scattered(puzzle, start), winners)
+  expect following_hints_wins(scattered(puzzle, start))
 }
 
 test "so they do from every start of a puzzle with a spare pole in the other ring" {

@@ -77,6 +77,7 @@ fn selections(poles: [Pole], size: Size) -> List<List<Pole>> {
 fn finish(puzzle: Puzzle, attempt: Attempt, edit found: List<Seating>) {
   proved require attempt.is_on_course(puzzle)
   proved require every seating in found { is_solution(puzzle, seating) }
+  claim terminates
   claim every seating in found { is_solution(puzzle, seating) }
   claim every seating: Seating {
     if (old found).has(seating) or attempt.can_win_as(puzzle, seating) { found.has(seating) }
