@@ -63,10 +63,6 @@ pub fn for_board(board: Board) -> Hint {
   solutions = solver.solutions(board.puzzle)
   proof stand_for_every_winner(board, solutions)
   hint = next_hint(board.seating, solutions)
-  prove keeps(board.seating, board.seating)
-  prove if board.puzzle.is_won_by(board.seating) {
-    any solution in solutions { keeps(solution, board.seating) }
-  }
 
   prove if hint is :put(_, _) {
     any solution in solutions {

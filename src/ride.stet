@@ -104,7 +104,6 @@ fn Gate.queue(self, occupied: [Pole]) -> List<Pole> {
   ring = if occupied.any(pole => pole.ring == @ring) { @ring } else { @ring.other() }
   queue = occupied.filter(pole => pole.ring == ring).sorted_by(pole => @distance(pole))
   prove queue.all_distinct(pole => pole)
-  prove is_queue(self, occupied, queue)
   prove if not queue.is_empty() {
     every gone_by in 0..=@count { queue[gone_by % queue.size] == @arrival(occupied, gone_by) }
   } by {

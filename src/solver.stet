@@ -102,7 +102,6 @@ fn finish(puzzle: Puzzle, attempt: Attempt, edit found: List<Seating>) {
   is_last = attempt.occupied.size == 1
   proof winners_are_tried(puzzle, attempt, pole)
   for at, horse in candidates {
-    invariant every seating in found { is_solution(puzzle, seating) }
     invariant every seating: Seating {
       if (old found).has(seating)
           or (attempt.can_win_as(puzzle, seating)

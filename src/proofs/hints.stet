@@ -74,7 +74,5 @@ proof fn is_whole_solution(puzzle: Puzzle, solution: Seating, placed: Seating) {
       placed.keys(),
     )
     prove puzzle.is_arranged(placed)
-  } else {
-    prove not puzzle.is_arranged(placed)
   }
 }

@@ -18,12 +18,13 @@ proof fn goes_around(gate: Gate, occupied: [Pole], queue: [Pole], count: Int) {
   }
 
   if count == 0 {
-    prove gate.is_next(occupied, gate.spoke, queue[0])
     only_one_is_next(gate, occupied, gate.spoke, queue[0])
   } else {
     goes_around(gate, occupied, queue, count - 1)
     at = (count - 1) % queue.size
     next = count % queue.size
+
+    // The queue's head follows its tail.
     prove next == if at + 1 == queue.size { 0 } else { at + 1 }
     comes_next(gate, occupied, queue, at, next)
     only_one_is_next(gate, occupied, queue[at].spoke, queue[next])
@@ -52,9 +53,6 @@ proof fn first_leap(gate: Gate, seating: Seating, occupied: [Pole], leap: Leap) 
   claim gate.leaps(seating, occupied)
     == [leap] + gate.after(leap.horse, leap.pole)
       .leaps(seating, occupied.filter(other => other != leap.pole))
-
-  prove leap.passed
-    == range_list(0, gate.count).map(gone_by => horse_on(seating, gate.arrival(occupied, gone_by)))
 }
 
 proof fn some_pole_is_next(gate: Gate, occupied: [Pole], from: Spoke) {
@@ -62,8 +60,6 @@ proof fn some_pole_is_next(gate: Gate, occupied: [Pole], from: Spoke) {
   claim any pole in occupied { gate.is_next(occupied, from, pole) }
 
   counted = occupied.filter(pole => gate.is_counted(occupied, pole))
-  prove any pole in occupied { gate.is_counted(occupied, pole) }
-  prove not counted.is_empty()
   has_nearest(gate, counted, from)
 }
 
@@ -151,17 +147,4 @@ pub proof fn leaps_are_distinct(gate: Gate, seating: Seating, occupied: [Pole]) 
       occupied.filter(other => other != pole),
     )
   }
-}
-
-pub proof fn first_to_leave(
-  gate: Gate,
-  seating: Seating,
-  occupied: [Pole],
-  horse: Horse,
-  pole: Pole,
-) {
-  require pole == gate.arrival(occupied, gate.count), occupied.has(pole), seating.get(pole) == horse
-  claim order_of(gate.leaps(seating, occupied))
-    == [horse]
-      + order_of(gate.after(horse, pole).leaps(seating, occupied.filter(other => other != pole)))
 }

@@ -126,8 +126,6 @@ proof fn winner_has_a_start(puzzle: Puzzle, start: Attempt, free: [Pole], seatin
   claim start.leads_to(seating)
 
   prove every pole: Pole { seating.has(pole) == start.occupied.has(pole) } by {
-    prove free.filter(other => seating.has(other)).has(pole)
-      == (free.has(pole) and seating.has(pole))
     prove puzzle.bolted.keys().has(pole) == puzzle.bolted.has(pole)
   }
 }
@@ -165,10 +163,7 @@ proof fn stays_on_course(
   } by {
     prove order_of(counted_out(seating, puzzle.opening))
       == attempt.seating.values() + order_of(attempt.gate.leaps(seating, attempt.occupied))
-    ride.first_to_leave(attempt.gate, seating, attempt.occupied, horse, pole)
   }
-
-  prove next.has_followed_the_ride(puzzle)
 }
 
 proof fn narrows(attempt: Attempt, next: Attempt, horse: Horse, pole: Pole, seating: Seating) {
@@ -268,12 +263,23 @@ proof fn finished_attempt_wins(puzzle: Puzzle, attempt: Attempt) {
   prove order_of(counted_out(attempt.seating, puzzle.opening))
     == order + order_of(attempt.gate.leaps(attempt.seating, attempt.occupied))
   prove order == order_of(counted_out(attempt.seating, puzzle.opening))
-  prove attempt.loose.is_empty()
-  prove puzzle.is_arranged(attempt.seating)
+  nobody_is_left(puzzle, attempt)
   prove has_no_repeats(order)
   prove every wish in puzzle.wishes { is_met(wish, order) } by {
     prove order.has(wish.owner())
     wishes.is_met_unless_broken(wish, order)
+  }
+}
+
+// When the poles run out, so do the horses.
+proof fn nobody_is_left(puzzle: Puzzle, attempt: Attempt) {
+  require attempt.can_be_filled(puzzle), attempt.occupied.is_empty()
+  claim puzzle.is_arranged(attempt.seating)
+
+  prove attempt.loose.is_empty()
+  prove keeps(attempt.seating, puzzle.bolted)
+  prove every horse in puzzle.horses { has_horse(attempt.seating, horse) } by {
+    prove not attempt.loose.has(horse)
   }
 }
 
@@ -309,15 +315,10 @@ proof fn winner_is_not_dropped(puzzle: Puzzle, attempt: Attempt, seating: Seatin
   order = order_of(counted_out(seating, puzzle.opening))
   pole = attempt.gate.arrival(attempt.occupied, attempt.gate.count)
   others = attempt.occupied.filter(other => other != pole)
-  rest = order_of(attempt.gate.after(horse, pole).leaps(seating, others))
   ride.skips_empty_poles(attempt.gate, attempt.occupied, attempt.gate.count)
   ride.leaps_are_distinct(attempt.gate.after(horse, pole), seating, others)
   leaves_once(puzzle, seating)
-  one_fewer(attempt.occupied, pole, _ => true)
-  ride.first_to_leave(attempt.gate, seating, attempt.occupied, horse, pole)
   prove order == gone + order_of(attempt.gate.leaps(seating, attempt.occupied))
-  prove order == gone + [horse] + rest
-  prove order[..gone.size] == gone and order[gone.size] == horse
   prove every wish in puzzle.wishes {
     not wish.is_broken_by(gone, horse, attempt.occupied.size == 1)
   } by {
@@ -373,15 +374,12 @@ proof fn paired_off(puzzle: Puzzle, seating: Seating, used: [Pole], loose: [Hors
   claim used.size == loose.size
 
   riders = used.map(pole => horse_on(seating, pole))
-  prove every pole in used { seating.get(pole) == horse_on(seating, pole) }
-  prove used.all_distinct(pole => horse_on(seating, pole))
   prove every pole in used { loose.has(horse_on(seating, pole)) }
   pigeonhole(used, pole => horse_on(seating, pole), loose)
   prove every horse in loose {
     any pole in used { seating.get(pole) == horse }
   }
 
-  prove every horse in loose { riders.has(horse) }
   pigeonhole(loose, horse => horse, riders)
 }
 
