@@ -1,4 +1,6 @@
 // What the horses wish for, and which wish an escape breaks first.
+part proofs/wishes
+
 import ./horses { Horse }
 
 pub type Turn = Int where it >= 1
@@ -65,6 +67,41 @@ pub proof fn is_lost_for_good(wish: Wish, order: [Horse], at: Int, other: [Horse
   require is_broken_at(wish, order, at)
   require other.size == order.size, other[..at + 1] == order[..at + 1], has_no_repeats(other)
   claim not is_met(wish, other)
+}
+
+// Whether any order of these horses could meet the wish.
+pub spec fn is_possible(wish: Wish, order: [Horse]) -> Bool {
+  match wish {
+    :follows(one, two) | :before(one, two) => one != two and order.has(one) and order.has(two)
+    :last(leader) => order.has(leader)
+    :on_turn(horse, turn) => order.has(horse) and turn <= order.size
+  }
+}
+
+// Nor is the blame ever late. If none of the first leaps is blamed, then the horses that are still
+// on the ride could leave in an order that meets the wish.
+pub proof fn can_still_be_met(wish: Wish, order: [Horse], gone: Size) {
+  require has_no_repeats(order), is_possible(wish, order), gone <= order.size
+  require every at in 0..gone { not is_broken_at(wish, order, at) }
+  claim is_other_ending(rescued(wish, order, gone), order, gone)
+  claim is_met(wish, rescued(wish, order, gone))
+
+  match wish {
+    :follows(foal, mother) => rescues_foal(foal, mother, order, gone)
+    :last(leader) => swap_is_other_ending(order, place_of(leader, order), order.size - 1, gone)
+    :on_turn(horse, turn) => {
+      prove if turn - 1 < gone { not is_broken_at(wish, order, turn - 1) }
+      swap_is_other_ending(order, place_of(horse, order), turn - 1, gone)
+    }
+    :before(earlier, later) => rescues_later(earlier, later, order, gone)
+  }
+}
+
+// The same horses, of which the first so many leave in the same order.
+pub spec fn is_other_ending(other: [Horse], order: [Horse], gone: Int) -> Bool {
+  is_permutation(other, order)
+    and other.size == order.size
+    and every at, horse in order { at >= gone or other[at] == horse }
 }
 
 pub proof fn is_met_unless_broken(wish: Wish, order: [Horse]) {
