@@ -89,10 +89,7 @@ pub proof fn can_still_be_met(wish: Wish, order: [Horse], gone: Size) {
   match wish {
     :follows(foal, mother) => rescues_foal(foal, mother, order, gone)
     :last(leader) => swap_is_other_ending(order, place_of(leader, order), order.size - 1, gone)
-    :on_turn(horse, turn) => {
-      prove if turn - 1 < gone { not is_broken_at(wish, order, turn - 1) }
-      swap_is_other_ending(order, place_of(horse, order), turn - 1, gone)
-    }
+    :on_turn(horse, turn) => {}
     :before(earlier, later) => rescues_later(earlier, later, order, gone)
   }
 }

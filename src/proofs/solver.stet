@@ -125,9 +125,7 @@ proof fn winner_has_a_start(puzzle: Puzzle, start: Attempt, free: [Pole], seatin
   require start.occupied == puzzle.bolted.keys() + free.filter(pole => seating.has(pole))
   claim start.leads_to(seating)
 
-  prove every pole: Pole { seating.has(pole) == start.occupied.has(pole) } by {
-    prove puzzle.bolted.keys().has(pole) == puzzle.bolted.has(pole)
-  }
+  prove every pole: Pole { seating.has(pole) == start.occupied.has(pole) }
 }
 
 proof fn stays_on_course(
@@ -146,7 +144,6 @@ proof fn stays_on_course(
     next.leads_to(seating) == (attempt.leads_to(seating) and seating.get(pole) == horse)
   }
 
-  prove not attempt.seating.has(pole)
   prove every seating: Seating {
     next.leads_to(seating) == (attempt.leads_to(seating) and seating.get(pole) == horse)
   } by {
@@ -258,13 +255,10 @@ proof fn finished_attempt_wins(puzzle: Puzzle, attempt: Attempt) {
 
   order = attempt.seating.values()
   prove attempt.leads_to(attempt.seating)
-  ride.leaps_are_distinct(attempt.gate, attempt.seating, attempt.occupied)
-  prove order_of(attempt.gate.leaps(attempt.seating, attempt.occupied)).is_empty()
   prove order_of(counted_out(attempt.seating, puzzle.opening))
     == order + order_of(attempt.gate.leaps(attempt.seating, attempt.occupied))
   prove order == order_of(counted_out(attempt.seating, puzzle.opening))
   nobody_is_left(puzzle, attempt)
-  prove has_no_repeats(order)
   prove every wish in puzzle.wishes { is_met(wish, order) } by {
     prove order.has(wish.owner())
     wishes.is_met_unless_broken(wish, order)
@@ -275,12 +269,6 @@ proof fn finished_attempt_wins(puzzle: Puzzle, attempt: Attempt) {
 proof fn nobody_is_left(puzzle: Puzzle, attempt: Attempt) {
   require attempt.can_be_filled(puzzle), attempt.occupied.is_empty()
   claim puzzle.is_arranged(attempt.seating)
-
-  prove attempt.loose.is_empty()
-  prove keeps(attempt.seating, puzzle.bolted)
-  prove every horse in puzzle.horses { has_horse(attempt.seating, horse) } by {
-    prove not attempt.loose.has(horse)
-  }
 }
 
 // A winning arrangement's next horse is always among those that are tried, and is never dropped.
