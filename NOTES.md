@@ -13,6 +13,7 @@
 5. A hint keeps the horses that I've placed whenever some solution keeps them, and following hints always wins.
 6. Every puzzle can be solved.
 7. No horse is on two poles, a bolted horse never moves, and a move that's refused changes nothing.
+8. A puzzle is marked solved by a winning ride of it, and by nothing else.
 
 ## Other rules
 - Each puzzle gives its own opening count, which starts at pole A, going forward, in the outer ring.

@@ -24,20 +24,43 @@ solution, and `help` for the rules and the other commands. Here's a first try th
     They creep back to their poles. Try again, or ask for a hint.
 
 ## What's proved
-- The ride runs whenever every horse has a pole, and each horse leaves exactly once.
-- A ride is judged a win exactly when its order of leaving meets every wish. Otherwise, the wish
-  that's picked out really isn't met.
-- The poles that are counted are just those of one ring that still have a horse, in the order that
-  they reach the gate.
-- No horse is on two poles, a bolted horse never moves, and a refused command changes nothing.
-- A hint asks you to take a horse off only if none of the solutions that were found keeps all the
-  placed horses. A hint to place a horse comes from one that keeps them all.
+These hold for any puzzle, and not just for the ten. They start from a command that has been read,
+and stop before the answer is put into words.
+
+- **The count.** Exactly as many remaining horses go by as the last one's number says, and the next
+  one leaps. Empty poles are skipped, and reversals and jumps take effect. The horses that are
+  listed as going by are those same ones, in order.
+- **The ride** runs whenever every horse has a pole, from the player's seating and the puzzle's
+  opening count. Each horse leaves exactly once.
+- **The verdict.** A ride is a win exactly when its order of leaving meets every wish. Otherwise, the
+  wish that's picked out really isn't met, and the leap that's blamed is the one that put it out of
+  reach. Until that leap, each wish could still have been met, if it ever could.
+- **The score.** A puzzle is marked solved by a winning ride of it, and by nothing else.
+- **The moves.** Putting one horse on a pole, taking one off, swapping two and clearing the board
+  are accepted exactly when they're legal, and move just the horses that they should. No horse is on
+  two poles, a bolted horse never moves, and a refused command changes nothing.
+- **The solver** finds every winning arrangement, and nothing else.
+- **The hints,** if the puzzle can be solved. A hint asks you to take a horse off only if no winning
+  arrangement keeps all the placed horses. That horse is placed and isn't bolted, and the number
+  that have to move is the fewest possible. A hint to place a horse is a legal move toward a win
+  that keeps them all, and you're told to ride exactly when you'd win. Following the hints wins from
+  any start.
+
+The claims take some things as given: the tables of horses and poles, the rule of the count at the
+top of src/ride.stet, and what each wish means, which is `is_met` in src/wishes.stet. They're about
+calls that return, so they don't rule out a panic.
 
 ## What's only tested
-- Where each count lands, with its reversals and jumps. It's compared with a model that turns the
-  carousel a spoke at a time.
-- That the broken wish is the one that was lost soonest.
-- That every puzzle can be solved, and that the solutions found are all the winning arrangements.
-  Every arrangement of all ten puzzles is tried.
-- That following hints wins from any start.
-- Reading commands, accepting the legal moves, and all that's printed.
+- That each of the ten puzzles can be solved. Every arrangement of each is tried on a separate model,
+  which turns the carousel a spoke at a time.
+- That the rule of the count and the meanings of the wishes agree with that model.
+- That a hint places the waiting horse that would leave soonest. Hints are also followed on puzzles
+  with many solutions, and each one is judged by the model.
+- Reading commands, and passing each to the right move, including lines that move several horses.
+  Random typed moves are compared with the model's.
+- All that's printed, including the picture, the told escape and the words of a hint.
+- That no input makes the game panic.
+
+## What's checked as it runs
+- A puzzle lists no horse or pole twice, its bolted horses are its own, and so is each wish's owner.
+- A hint needs a solution, so asking for one in a puzzle that had none would panic.
