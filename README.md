@@ -34,7 +34,8 @@ and stop before the answer is put into words.
   opening count. Each horse leaves exactly once.
 - **The verdict.** A ride is a win exactly when its order of leaving meets every wish. Otherwise, the
   wish that's picked out really isn't met, and the leap that's blamed is the one that put it out of
-  reach. Until that leap, each wish could still have been met, if it ever could.
+  reach. Until that leap, each wish, taken alone, could still have been met by some order of leaving,
+  if it ever could.
 - **The score.** A puzzle is marked solved by a winning ride of it, and by nothing else.
 - **The moves.** Putting one horse on a pole, taking one off, swapping two and clearing the board
   are accepted exactly when they're legal, and move just the horses that they should. No horse is on
@@ -59,7 +60,7 @@ calls that return, so they don't rule out a panic.
 - Reading commands, and passing each to the right move, including lines that move several horses.
   Random typed moves are compared with the model's.
 - All that's printed, including the picture, the told escape and the words of a hint.
-- That no input makes the game panic.
+- That odd or damaged input doesn't make the game panic.
 
 ## What's checked as it runs
 - A puzzle lists no horse or pole twice, its bolted horses are its own, and so is each wish's owner.
