@@ -28,6 +28,18 @@ test "a horse that's named twice is taken off once" {
   expect Game.new(1).play(["pip a", "take pip pip"]).contains("To place: Clover 1, Pip 2, Major 2")
 }
 
+test "a pole that's mentioned isn't taken for the horse with its initial" {
+  var game = Game.new(1)
+  _ = game.play(["pip c clover a", each("take pip off c", "take pip on c", "swap pip on c")])
+  expect game.board.pole_of(:clover) == :a
+}
+
+test "a horse that's told to get off a pole isn't put on it" {
+  var game = Game.new(1)
+  _ = game.play(["pip off a"])
+  expect game.board.seating.is_empty()
+}
+
 test "a refused line says why, and none of it is done" {
   (line, answer) = each(
     ("clover b dahlia a", "Pole A isn't empty: Pip is on it.\nNone of them was moved."),
