@@ -1,3 +1,5 @@
+import random
+
 test parse {
   "put Clover on B"         => :put([(:clover, :b)])
   "  c b,  PI a "           => :put([(:clover, :b), (:pip, :a)])
@@ -21,6 +23,84 @@ test "any start of a name finds its horse, and is never taken for a command" {
 test "a pole is typed as it's drawn" {
   pole = each(Pole.all)
   expect parse("pip {pole.letter}") == :put([(:pip, pole)])
+}
+
+// A horse's name, or just its initial, which may also be a pole's letter.
+fn spelled(horse: Horse, edit rng: random.Rng) -> Str {
+  if rng.chance(0.7) { horse.name[..1] } else { horse.name }
+}
+
+// One to three horses with a pole each, and how a player writes them.
+type Wording { seats: List<(Horse, Pole)>, names: List<Text>, letters: List<Text>, joint: Text }
+
+fn Wording.new(seed: u64) -> Wording {
+  var rng = random.new(seed)
+  size = rng.between(1, 3)
+  horses = rng.sample(Horse.all, size)
+  poles = rng.sample(Pole.all, size)
+  Wording {
+    seats: List.filled_by(size, i => (horses[i], poles[i])),
+    names: horses.map(horse => "{spelled(horse, edit rng)}"),
+    letters: poles.map(pole => "{pole.letter}"),
+    joint: [" ", ", ", " and ", ", and "][rng.below(4)],
+  }
+}
+
+fn Wording.horses(self) -> List<Horse> { @seats.map(seat => seat.0) }
+
+// Each horse and then its pole, with this between them.
+fn Wording.pairs(self, link: Str) -> Text {
+  List.filled_by(@seats.size, i => "{@names[i]}{link}{@letters[i]}").join(@joint)
+}
+
+fn understood(line: Str) -> Command? {
+  parse(line) catch _ { none }
+}
+
+test "a move is understood in each of its usual wordings" (seed: u64) {
+  wording = Wording(seed)
+  names = wording.names.join(wording.joint)
+  for verb in ["", "put "] {
+    for link in [" ", " on "] {
+      expect parse("{verb}{wording.pairs(link)}") == :put(wording.seats)
+    }
+  }
+
+  for line in ["take {names}", "take {names} off", "take off {names}"] {
+    expect parse(line) == :lift(wording.horses())
+  }
+
+  if wording.horses() is [first, second] {
+    expect parse("swap {names}") == :swap(first, second)
+    expect parse("swap {wording.names.join(" with ")}") == :swap(first, second)
+  }
+}
+
+test "in any other wording it's refused, or still means what the player meant" (seed: u64) {
+  wording = Wording(seed)
+  lift: Command = :lift(wording.horses())
+  var lines: List<(Text, Command)> = [
+    ("take {wording.pairs(" off ")}", lift),
+    ("take {wording.pairs(" on ")} off", lift),
+    ("take off {wording.pairs(" on ")}", lift),
+    ("take {wording.names.join(wording.joint)} off {wording.letters.join(wording.joint)}", lift),
+    (wording.pairs(" off "), lift),
+  ]
+  if wording.joint != " " {
+    names = wording.names.join(wording.joint)
+    lines.push(("put {names} on {wording.letters.join(wording.joint)}", :put(wording.seats)))
+  }
+
+  if wording.horses() is [first, second] {
+    lines.push(("swap {wording.pairs(" on ")}", :swap(first, second)))
+  }
+
+  for (line, meant) in lines {
+    if understood(line) is some(command) { expect (line, command) == (line, meant) }
+  }
+
+  // This names only one of the two horses.
+  expect understood("swap {wording.names[0]} on {wording.letters[0]}") is none
 }
 
 fn complaint(line: Str) -> Text {
