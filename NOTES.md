@@ -24,6 +24,7 @@
 - Some horses start bolted to their poles, and some puzzles have a pole to spare.
 - A ride is refused until every horse has a pole. It's told to its end even after a wish is broken, and leaves the arrangement as it was.
 - A horse can only be put on an empty pole, but horses named on one line may take each other's poles. If a line puts a horse on two poles, it ends on the later one.
+- In a move, "on" goes before a pole, "and" or a comma between horses, "with" in a swap, and "off" in a take. A letter after "on", or after a horse and "off", is never read as a horse, so `take pip off c` is refused.
 - A hint moves nothing and costs nothing. It places the waiting horse that would leave soonest. If no solution keeps the placed horses, it names one to take off, from a solution that moves the fewest.
 - Every puzzle is open from the start. Leaving one forgets its arrangement, and nothing is saved between runs.
 - The game exits with 0 at `quit` or the end of its input, 1 if its input can't be read, and 2 for a wrong command line.

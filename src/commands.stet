@@ -20,19 +20,19 @@ pub type Command =
 
 pub data Misread { message: Text }
 
-// These may go anywhere, as in "take Pip and Clover off".
-const filler_words: List<Text> = ["on", "off", "and", "with"]
+// Each of these is only skipped where it can't change the meaning, since a letter such as C may be
+// a horse or a pole.
+fn is_filler(word: Str) -> Bool { word is "on" | "off" | "and" | "with" }
 
 pub fn parse(line: Str) -> Command {
-  plain = line.lower_ascii().replace(",", " ")
-  words = plain.words().list().filter(word => not filler_words.any(filler => filler == word))
+  plain = line.lower_ascii().replace(",", " and ")
+  words = plain.words().list()
   match words {
     [] | ["look"] => :look
     ["put", ..] => :put(parse_seats(words[1..]))
-    ["take", _, ..] => :lift(words[1..].map(word => parse_horse(word)))
-    ["take"] => fail Misread { message: "Name the horses to take off, as in: take pip" }
-    ["swap", first, second] => :swap(parse_horse(first), parse_horse(second))
-    ["swap", ..] => fail Misread { message: "Name two horses to swap, as in: swap pip clover" }
+    ["take", "off", ..] => :lift(parse_lifted(words[2..]))
+    ["take", ..] => :lift(parse_lifted(words[1..]))
+    ["swap", ..] => parse_swap(words[1..])
     ["clear"] => :clear
     ["ride"] => :ride
     ["hint"] => :hint
@@ -46,17 +46,45 @@ pub fn parse(line: Str) -> Command {
   }
 }
 
+// "On" may come before a pole, and "and" before a horse.
 fn parse_seats(words: [Str]) -> List<(Horse, Pole)> {
-  if words.is_empty() or words.size % 2 == 1 {
+  var names = List<Str>()
+  for word in words {
+    filler = if names.size % 2 == 1 { "on" } else { "and" }
+    if word != filler { names.push(word) }
+  }
+
+  if names.is_empty() or names.size % 2 == 1 or names.any(name => is_filler(name)) {
     fail Misread { message: "Give each horse a pole, as in: pip a clover b" }
   }
 
   var seats = List<(Horse, Pole)>()
-  for at in 0..words.size by 2 {
-    seats.push((parse_horse(words[at]), parse_pole(words[at + 1])))
+  for at in 0..names.size by 2 {
+    seats.push((parse_horse(names[at]), parse_pole(names[at + 1])))
   }
 
   seats
+}
+
+fn parse_lifted(words: [Str]) -> List<Horse> {
+  for at in 1..words.size {
+    if words[at - 1] is "on" | "off" and Pole.from_name(words[at]) is not none {
+      fail Misread { message: "Name each horse without its pole, as in: take pip" }
+    }
+  }
+
+  names = words.filter(word => not is_filler(word))
+  if names.is_empty() {
+    fail Misread { message: "Name the horses to take off, as in: take pip" }
+  }
+
+  names.map(name => parse_horse(name))
+}
+
+fn parse_swap(words: [Str]) -> Command {
+  [first, second] = words.filter(word => word is not "and" | "with")
+    else fail Misread { message: "Name two horses to swap, as in: swap pip clover" }
+  :swap(parse_horse(first), parse_horse(second))
 }
 
 // The start of a name is enough.

@@ -5,6 +5,7 @@ test parse {
   "  c b,  PI a "           => :put([(:clover, :b), (:pip, :a)])
   "a a"                     => :put([(:acorn, :a)])
   "take pip and clover off" => :lift([:pip, :clover])
+  "take p off, c off"       => :lift([:pip, :clover])
   "swap pip with major"     => :swap(:pip, :major)
   ""                        => :look
   "clear"                   => :clear
@@ -114,6 +115,8 @@ test complaint {
   "pip 3"                       => "\"3\" isn't a pole's letter."
   "pip a zebra b"               => "No horse is called \"zebra\"."
   "take"                        => "Name the horses to take off, as in: take pip"
+  "take pip off c"              => "Name each horse without its pole, as in: take pip"
+  "pip off"                     => "Give each horse a pole, as in: pip a clover b"
   "swap pip"                    => "Name two horses to swap, as in: swap pip clover"
   "puzzle 0"                    => "The puzzles are numbered from 1 to 10."
   "puzzle 99999999999999999999" => "The puzzles are numbered from 1 to 10."
