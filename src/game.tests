@@ -55,6 +55,11 @@ test "a refused line says why, and none of it is done" {
   expect game.board.seating == Map.of_pairs([(Pole.a, Horse.pip), (:e, :major)])
 }
 
+test "two horses that are sent to one empty pole aren't told that it's taken" {
+  expect Game.new(1).play(["pip c", "pip a clover a"])
+    == "Pip and Clover can't both go on pole A.\nNone of them was moved."
+}
+
 test "a hint speaks of the horses as they're placed, and moves none" {
   var game = Game.new(1)
   expect game.play(["major c", "hint"]) == "Hint: so far so good. Put Clover on B."
