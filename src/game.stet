@@ -1,5 +1,5 @@
 // One sitting at the game. It takes the player's commands, and returns the lines to print.
-import ./board { Board }
+import ./board { Board, Refusal }
 import ./commands { Command }
 import ./hints
 import ./horses { Horse }
@@ -89,9 +89,24 @@ fn has_several_moves(command: Command) -> Bool {
   (command is :put(seats) and seats.size > 1) or (command is :lift(horses) and horses.size > 1)
 }
 
+// Whether a player who looks at this board would agree with the reason.
+spec fn is_true_of(reason: Refusal, board: Board) -> Bool {
+  match reason {
+    :no_such_horse(horse) => not board.puzzle.horses.has(horse)
+    :no_such_pole(pole) => not board.puzzle.poles.has(pole)
+    :bolted(horse) => any _, bolted in board.puzzle.bolted { bolted == horse }
+    :occupied(pole, horse) => board.seating.get(pole) == horse
+    :not_placed(horse) => not board.is_placed(horse)
+    :still_waiting(horses) => every horse: Horse {
+      horses.has(horse) == (board.puzzle.horses.has(horse) and not board.is_placed(horse))
+    }
+  }
+}
+
 fn Game.obey(edit self, command: Command) -> List<Text> {
   // A command that's refused changes nothing, even if it names several horses.
   claim if fails { identical(self, old self) }
+  claim if fails reason { is_true_of(reason, @board) }
   claim @is_scored_from(old self, command is :ride)
 
   // Only a move or a change of puzzle touches the board. A ride or a hint doesn't.
