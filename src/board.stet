@@ -19,6 +19,7 @@ pub type Refusal =
   | no_such_pole(Pole)
   | bolted(Horse)
   | occupied(Pole, Horse)
+  | same_pole(Pole, Horse, Horse)  // One line sends both horses there.
   | not_placed(Horse)
   | still_waiting(List<Horse>)
 

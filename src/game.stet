@@ -96,6 +96,7 @@ spec fn is_true_of(reason: Refusal, board: Board) -> Bool {
     :no_such_pole(pole) => not board.puzzle.poles.has(pole)
     :bolted(horse) => any _, bolted in board.puzzle.bolted { bolted == horse }
     :occupied(pole, horse) => board.seating.get(pole) == horse
+    :same_pole(_, first, second) => first != second
     :not_placed(horse) => not board.is_placed(horse)
     :still_waiting(horses) => every horse: Horse {
       horses.has(horse) == (board.puzzle.horses.has(horse) and not board.is_placed(horse))
@@ -107,6 +108,10 @@ fn Game.obey(edit self, command: Command) -> List<Text> {
   // A command that's refused changes nothing, even if it names several horses.
   claim if fails { identical(self, old self) }
   claim if fails reason { is_true_of(reason, @board) }
+  claim if fails :same_pole(pole, first, second) {
+    command is :put(seats) and seats.has((first, pole)) and seats.has((second, pole))
+  }
+
   claim @is_scored_from(old self, command is :ride)
 
   // Only a move or a change of puzzle touches the board. A ride or a hint doesn't.
@@ -134,16 +139,49 @@ fn Game.obey(edit self, command: Command) -> List<Text> {
 
 // The named horses all step off first, so that they can take each other's poles.
 fn with_placed(take board: Board, seats: [(Horse, Pole)]) -> Board {
+  claim if fails reason { is_true_of(reason, old board) }
+  claim if fails :same_pole(pole, first, second) {
+    seats.has((first, pole)) and seats.has((second, pole))
+  }
+
   for (horse, _) in seats {
+    invariant identical(board.puzzle, (old board).puzzle)
+    invariant every pole, other in board.seating { (old board).seating.get(pole) == other }
+
     if board.pole_of(horse) is not none { board.lift(horse) }
   }
 
-  for (horse, pole) in seats { board.put(horse, pole) }
+  for (horse, pole) in seats {
+    invariant identical(board.puzzle, (old board).puzzle)
+    invariant every taken, other in board.seating {
+      (old board).seating.get(taken) == other or seats.has((other, taken))
+    }
+
+    board.put(horse, pole) catch :occupied(_, other) {
+      // If this line put the other horse there, the player has never seen it on that pole.
+      if seats.has((other, pole)) { fail Refusal.same_pole(pole, other, horse) }
+      fail Refusal.occupied(pole, other)
+    }
+  }
+
   board
 }
 
 fn with_lifted(take board: Board, horses: [Horse]) -> Board {
-  for horse in Set.of(horses) { board.lift(horse) }
+  claim if fails reason {
+    is_true_of(reason, old board) and reason is not :same_pole(_, _, _)
+  }
+
+  distinct = Set.of(horses).keys()
+  for at, horse in distinct {
+    invariant identical(board.puzzle, (old board).puzzle)
+    invariant every pole, other in (old board).seating {
+      distinct[..at].has(other) or board.seating.get(pole) == other
+    }
+
+    board.lift(horse)
+  }
+
   board
 }
 

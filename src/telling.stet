@@ -136,6 +136,9 @@ pub fn refusal(reason: Refusal) -> List<Text> {
     :no_such_pole(pole) => ["This carousel has no pole {pole.letter}."]
     :bolted(horse) => ["{horse.title} is bolted on, and can't be moved."]
     :occupied(pole, horse) => ["Pole {pole.letter} isn't empty: {horse.title} is on it."]
+    :same_pole(pole, first, second) => [
+      "{first.title} and {second.title} can't both go on pole {pole.letter}.",
+    ]
     :not_placed(horse) => ["{horse.title} isn't on a pole."]
     :still_waiting(horses) => wrapped("Nobody gets left behind. First place", titles(horses))
   }
