@@ -5,6 +5,7 @@ import ./hints
 import ./horses { Horse }
 import ./levels { Level, level_count }
 import ./poles { Pole }
+import ./puzzle { keeps }
 import ./telling
 
 const welcome = """
@@ -104,6 +105,24 @@ spec fn is_true_of(reason: Refusal, board: Board) -> Bool {
   }
 }
 
+// Whether each named horse is on a pole that was named for it, and every other is where it was.
+spec fn has_placed(seats: [(Horse, Pole)], before: Board, after: Board) -> Bool {
+  (every seat in seats { after.is_placed(seat.0) })
+    and (every pole, horse in before.seating {
+      seats.any(seat => seat.0 == horse) or after.seating.get(pole) == horse
+    })
+    and every pole, horse in after.seating {
+      seats.has((horse, pole))
+        or (before.seating.get(pole) == horse and not seats.any(seat => seat.0 == horse))
+    }
+}
+
+// Whether the named horses are off their poles, and every other is where it was.
+spec fn has_lifted(horses: [Horse], before: Board, after: Board) -> Bool {
+  keeps(before.seating, after.seating)
+    and every pole, horse in before.seating { after.seating.has(pole) == (not horses.has(horse)) }
+}
+
 fn Game.obey(edit self, command: Command) -> List<Text> {
   // A command that's refused changes nothing, even if it names several horses.
   claim if fails { identical(self, old self) }
@@ -113,6 +132,10 @@ fn Game.obey(edit self, command: Command) -> List<Text> {
   }
 
   claim @is_scored_from(old self, command is :ride)
+
+  // A line that puts or takes horses moves all that it names, and no others.
+  claim if succeeds and command is :put(seats) { has_placed(seats, old @board, @board) }
+  claim if succeeds and command is :lift(horses) { has_lifted(horses, old @board, @board) }
 
   // Only a move or a change of puzzle touches the board. A ride or a hint doesn't.
   claim if command is :ride | :hint | :look | :list_puzzles | :help | :quit {
@@ -139,22 +162,32 @@ fn Game.obey(edit self, command: Command) -> List<Text> {
 
 // The named horses all step off first, so that they can take each other's poles.
 fn with_placed(take board: Board, seats: [(Horse, Pole)]) -> Board {
+  claim if succeeds { has_placed(seats, old board, result) }
   claim if fails reason { is_true_of(reason, old board) }
   claim if fails :same_pole(pole, first, second) {
     seats.has((first, pole)) and seats.has((second, pole))
   }
 
-  for (horse, _) in seats {
+  for at, (horse, _) in seats {
     invariant identical(board.puzzle, (old board).puzzle)
-    invariant every pole, other in board.seating { (old board).seating.get(pole) == other }
+    invariant keeps((old board).seating, board.seating)
+    invariant every pole, other in (old board).seating {
+      board.seating.has(pole) == (not seats[..at].any(seat => seat.0 == other))
+    }
 
     if board.pole_of(horse) is not none { board.lift(horse) }
   }
 
-  for (horse, pole) in seats {
+  for at, (horse, pole) in seats {
     invariant identical(board.puzzle, (old board).puzzle)
+    invariant every seat in seats[..at] { board.is_placed(seat.0) }
+    invariant every taken, other in (old board).seating {
+      seats.any(seat => seat.0 == other) or board.seating.get(taken) == other
+    }
+
     invariant every taken, other in board.seating {
-      (old board).seating.get(taken) == other or seats.has((other, taken))
+      seats.has((other, taken))
+        or ((old board).seating.get(taken) == other and not seats.any(seat => seat.0 == other))
     }
 
     board.put(horse, pole) catch :occupied(_, other) {
@@ -168,6 +201,7 @@ fn with_placed(take board: Board, seats: [(Horse, Pole)]) -> Board {
 }
 
 fn with_lifted(take board: Board, horses: [Horse]) -> Board {
+  claim if succeeds { has_lifted(horses, old board, result) }
   claim if fails reason {
     is_true_of(reason, old board) and reason is not :same_pole(_, _, _)
   }
@@ -175,9 +209,7 @@ fn with_lifted(take board: Board, horses: [Horse]) -> Board {
   distinct = Set.of(horses).keys()
   for at, horse in distinct {
     invariant identical(board.puzzle, (old board).puzzle)
-    invariant every pole, other in (old board).seating {
-      distinct[..at].has(other) or board.seating.get(pole) == other
-    }
+    invariant has_lifted(distinct[..at], old board, board)
 
     board.lift(horse)
   }
