@@ -4,6 +4,7 @@
 - **What does "jump to the inner ring" do?** Here both rings hold horses, and only one is counted at a time. A jumping horse escapes like any other, and takes the count across to the other ring: inward from the outer ring, outward from the inner. The other reading, that the horse itself changes poles and escapes later, isn't built.
 - **How closely does a foal "follow" its mother?** Here it has to be the very next to leave.
 - **Which broken wish is "the first"?** Here it's the one that is lost earliest in the escape, not the one highest in the list. If one leap loses several, it's the highest of those in the list.
+- **Should a lone letter in `take` or `swap` be a horse or a pole?** Here it's a horse's initial, so `swap b d` exchanges Button and Dahlia, and not the horses on poles B and D. It could name the pole, or be refused where it might be either.
 
 ## Rules that must always hold
 1. Every horse on the carousel leaves exactly once.
@@ -12,7 +13,7 @@
 4. When I lose, I'm shown a wish that my escape really broke, and none was broken sooner.
 5. A hint keeps the horses that I've placed whenever some solution keeps them, and following hints always wins.
 6. Every puzzle can be solved.
-7. No horse is on two poles, a bolted horse never moves, and a move that's refused changes nothing.
+7. No horse is on two poles, a bolted horse never moves, and a move that's refused changes nothing and gives a true reason. A move never shifts a horse that I didn't name.
 8. A puzzle is marked solved by a winning ride of it, and by nothing else.
 
 ## Other rules
@@ -27,4 +28,4 @@
 - In a move, "on" goes before a pole, "and" or a comma between horses, "with" in a swap, and "off" in a take. A letter after "on", or after a horse and "off", is never read as a horse, so `take pip off c` is refused.
 - A hint moves nothing and costs nothing. It places the waiting horse that would leave soonest. If no solution keeps the placed horses, it names one to take off, from a solution that moves the fewest.
 - Every puzzle is open from the start. Leaving one forgets its arrangement, and nothing is saved between runs.
-- The game exits with 0 at `quit` or the end of its input, 1 if its input can't be read, and 2 for a wrong command line.
+- The game exits with 0 at `quit` or the end of its input, 1 if its input can't be read, 2 for a wrong command line, and 101 if its output can't be written. A closed pipe ends it with 141.

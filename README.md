@@ -24,8 +24,8 @@ solution, and `help` for the rules and the other commands. Here's a first try th
     They creep back to their poles. Try again, or ask for a hint.
 
 ## What's proved
-These hold for any puzzle, and not just for the ten. They start from a command that has been read,
-and stop before the answer is put into words.
+These hold for any puzzle, and not just for the ten. They don't cover reading what you type, or
+putting the answer into words.
 
 - **The count.** Exactly as many remaining horses go by as the last one's number says, and the next
   one leaps. Empty poles are skipped, and reversals and jumps take effect. The horses that are
@@ -39,7 +39,10 @@ and stop before the answer is put into words.
 - **The score.** A puzzle is marked solved by a winning ride of it, and by nothing else.
 - **The moves.** Putting one horse on a pole, taking one off, swapping two and clearing the board
   are accepted exactly when they're legal, and move just the horses that they should. No horse is on
-  two poles, a bolted horse never moves, and a refused command changes nothing.
+  two poles, and a bolted horse never moves. A put or a take that's accepted moves all the horses
+  that it names, and no others.
+- **Refusals.** A refused move or ride changes nothing, and its reason is true of the board that you
+  see, or of the line that you typed.
 - **The solver** finds every winning arrangement, and nothing else.
 - **The hints,** if the puzzle can be solved. A hint asks you to take a horse off only if no winning
   arrangement keeps all the placed horses. That horse is placed and isn't bolted, and the number
@@ -57,8 +60,12 @@ calls that return, so they don't rule out a panic.
 - That the rule of the count and the meanings of the wishes agree with that model.
 - That a hint places the waiting horse that would leave soonest. Hints are also followed on puzzles
   with many solutions, and each one is judged by the model.
-- Reading commands, and passing each to the right move, including lines that move several horses.
-  Random typed moves are compared with the model's.
+- Reading commands. Random moves are written in many ways, and each has to be read as it was meant,
+  or refused.
+- That a legal put or take is accepted when it's typed, that a horse sent to two poles ends on the
+  later one, and that `swap` and `clear` run those moves. Random typed moves are compared with the
+  model's.
+- That `next` and `puzzle` open the right puzzle, and that the hint is for the board in play.
 - All that's printed, including the picture, the told escape and the words of a hint.
 - That odd or damaged input doesn't make the game panic.
 
