@@ -48,11 +48,18 @@ test "a refused line says why, and none of it is done" {
     ("pip h", "This carousel has no pole H."),
     ("take pip major", "Major is bolted on, and can't be moved.\nNone of them was moved."),
     ("take pip clover", "Clover isn't on a pole.\nNone of them was moved."),
-    ("ride", "Nobody gets left behind. First place Clover, Dahlia, Button"),
+    ("ride", "Nobody gets left behind. Still to place: Clover, Dahlia, Button"),
   )
   var game = Game.new(2)
   expect game.play(["pip a", line]) == answer
   expect game.board.seating == Map.of_pairs([(Pole.a, Horse.pip), (:e, :major)])
+}
+
+test "a long list of horses that are still to place is wrapped under its first name" {
+  expect Game.new(10).play(["ride"]) == """
+    Nobody gets left behind. Still to place: Clover, Dahlia, Rosie, Juniper,
+                                             Acorn, Tango, Kite, Vesper
+    """
 }
 
 test "two horses that are sent to one empty pole aren't told that it's taken" {

@@ -140,7 +140,7 @@ pub fn refusal(reason: Refusal) -> List<Text> {
       "{first.title} and {second.title} can't both go on pole {pole.letter}.",
     ]
     :not_placed(horse) => ["{horse.title} isn't on a pole."]
-    :still_waiting(horses) => wrapped("Nobody gets left behind. First place", titles(horses))
+    :still_waiting(horses) => wrapped("Nobody gets left behind. Still to place:", titles(horses))
   }
 }
 
