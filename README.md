@@ -10,7 +10,8 @@ leader leaves last. There are ten puzzles, from three horses to twelve.
     out/main 6      # starts at the sixth
 
 Type `clover b` to put Clover on pole B, `ride` to watch the escape, `hint` for a step toward a
-solution, and `help` for the rules and the other commands. Here's a first try that goes wrong:
+solution, and `help` for the rules and the other commands. One period at the end of a line is
+ignored, so you can paste a hint's `Put Clover on B.` Here's a first try that goes wrong:
 
     $ printf 'clover a pip b major c\nride\n' | out/main | tail -n 10
     The music starts, and the horses come past the gate.

@@ -24,7 +24,8 @@ pub data Misread { message: Text }
 // a horse or a pole.
 fn is_filler(word: Str) -> Bool { word is "on" | "off" | "and" | "with" }
 
-pub fn parse(line: Str) -> Command {
+pub fn parse(typed: Str) -> Command {
+  line = typed.trim().trim_suffix(".").trim()  // A hint that's pasted in ends with a period.
   plain = line.lower_ascii().replace(",", " and ")
   words = plain.words().list()
   match words {
@@ -42,7 +43,7 @@ pub fn parse(line: Str) -> Command {
     ["help"] | ["rules"] | ["?"] => :help
     ["quit"] | ["exit"] | ["q"] => :quit
     [first, ..] if find_horse(first) is not none => :put(parse_seats(words))
-    else => fail Misread { message: "I don't understand {quoted(line.trim())}. Try: help" }
+    else => fail Misread { message: "I don't understand {quoted(line)}. Try: help" }
   }
 }
 

@@ -12,6 +12,9 @@ test parse {
   "help"                    => :help
   "RIDE"                    => :ride
   "puzzle 10"               => :open(10)
+  "Ride."                   => :ride
+  " puzzle 4 . "            => :open(4)
+  "."                       => :look
 }
 
 test "any start of a name finds its horse, and is never taken for a command" {
@@ -121,6 +124,19 @@ test complaint {
   "puzzle 0"                    => "The puzzles are numbered from 1 to 10."
   "puzzle 99999999999999999999" => "The puzzles are numbered from 1 to 10."
   "Gallop!"                     => "I don't understand \"Gallop!\". Try: help"
+  "Gallop ."                    => "I don't understand \"Gallop\". Try: help"
+  "ride.."                      => "I don't understand \"ride.\". Try: help"
+  "clover b. pip a"             => "\"b.\" isn't a pole's letter."
+}
+
+test "a period is dropped only once, and only from the end" {
+  line = each("ride", "puzzle 10", "Put Clover on B", "take c, pip off", "swap a with pip")
+  expect parse("{line}.") == parse(line) and parse("{line} . ") == parse(line)
+  for at in 0..line.size {
+    for end in ["", "."] { expect understood("{line[..at]}.{line[at..]}{end}") is none }
+  }
+
+  expect understood("{line}..") is none and understood("{line}. .") is none
 }
 
 test "a complaint is short, and repeats no control character" (line: Text) {

@@ -76,13 +76,37 @@ test "a hint speaks of the horses as they're placed, and moves none" {
   expect game.play(["swap pip clover", "hint"]).ends_with("Type ride.")
 }
 
+// The sentence of a hint that says what to do, just as it's printed.
+fn advice(hint: Str) -> Text { hint.cut_text(". ").1 else panic("a hint has two sentences") }
+
+test "a hint's sentence makes its move, for any horse on any pole" {
+  level = each(1..=level_count)
+  start = Game.new(level)
+  for horse in start.board.waiting() {
+    for pole in start.board.puzzle.poles.filter(pole => not start.board.seating.has(pole)) {
+      var game = copy start
+      _ = game.respond(advice(telling.hint(:put(horse, pole))))
+      expect game.board.seating
+        == model.put(game.board.puzzle, start.board.seating, [(horse, pole)])
+      _ = game.respond(advice(telling.hint(:lift(horse, 2))))
+      expect game.board.seating == start.board.seating
+    }
+  }
+}
+
+test "pasted hints mend a wrong start" {
+  var game = Game.new(1)
+  expect advice(game.play(["Put Clover on A.", "hint"])) == "Take Clover off."
+  expect game.play(["Take Clover off. "]).contains("To place: Clover 1, Pip 2, Major 2")
+  expect game.play(["Put Clover on B.", "hint."]) == "Hint: so far so good. Put Pip on A."
+  expect game.play(["pip a major c", "Ride."]).contains("Every wish came true.")
+}
+
 test "a player who only does what the hints say solves every puzzle" {
   var game = Game.new(1)
   for level in 1..=level_count {
     expect game.play(["puzzle {level}"]).starts_with("Puzzle {level} of 10")
-    for _ in 0..game.board.waiting().size {
-      _ = game.respond(game.play(["hint"]).cut_text("good. ").1?.trim_suffix(".") else "")
-    }
+    for _ in 0..game.board.waiting().size { _ = game.respond(advice(game.play(["hint"]))) }
 
     expect game.play(["ride"]).contains("Every wish came true.")
   }
