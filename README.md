@@ -24,6 +24,11 @@ ignored, so you can paste a hint's `Put Clover on B.` Here's a first try that go
     But Pip ran off without Clover.
     They creep back to their poles. Try again, or ask for a hint.
 
+In `take` and `swap`, a pole's letter names the horse on that pole, so `swap a b` exchanges the
+horses on A and B. If a horse in the puzzle has that initial, and isn't on that very pole, the game
+won't guess: `B could be Button or pole B. Type the horse's name.` A letter that isn't one of the
+puzzle's poles is an initial, and two or more letters of a name always mean the horse.
+
 ## What's proved
 These hold for any puzzle, and not just for the ten. They don't cover reading what you type, or
 putting the answer into words.

@@ -1,5 +1,5 @@
 // A puzzle as the player has arranged it so far, and the moves that change it.
-import ./horses { Horse }
+import ./horses { Horse, Letter }
 import ./poles { Pole, Seating }
 import ./puzzle { Puzzle, keeps }
 import ./ride { Leap, counted_out, order_of }
@@ -21,6 +21,9 @@ pub type Refusal =
   | occupied(Pole, Horse)
   | same_pole(Pole, Horse, Horse)  // One line sends both horses there.
   | not_placed(Horse)
+  | no_such_initial(Letter)
+  | empty_pole(Pole)
+  | ambiguous(Horse, Pole)  // A lone letter could be either.
   | still_waiting(List<Horse>)
 
 // The player has won if no wish is broken.
@@ -75,6 +78,11 @@ fn Board.find_movable(self, horse: Horse) -> Pole? {
   pole
 }
 
+// Returns the horse's pole, or fails if the player can't take it off one.
+pub fn Board.find_liftable(self, horse: Horse) -> Pole {
+  @find_movable(horse) else fail Refusal.not_placed(horse)
+}
+
 // Puts a horse on an empty pole. If it was on another, it leaves that one.
 pub fn Board.put(edit self, horse: Horse, pole: Pole) {
   claim succeeds == (old self).can_put(horse, pole)
@@ -108,7 +116,7 @@ pub fn Board.lift(edit self, horse: Horse) {
   claim keeps(old @seating, @seating)
   claim if succeeds { @seating.size == old @seating.size - 1 }
 
-  pole = @find_movable(horse) else fail Refusal.not_placed(horse)
+  pole = @find_liftable(horse)
   @seating.swap_remove(pole)
 }
 
@@ -125,8 +133,8 @@ pub fn Board.swap(edit self, first: Horse, second: Horse) {
     }
   }
 
-  first_pole = @find_movable(first) else fail Refusal.not_placed(first)
-  second_pole = @find_movable(second) else fail Refusal.not_placed(second)
+  first_pole = @find_liftable(first)
+  second_pole = @find_liftable(second)
   @seating[first_pole] = second
   @seating[second_pole] = first
 }

@@ -1,13 +1,14 @@
 // Reads one line from the player.
 import printf
-import ./horses { Horse }
+import ./horses { Horse, Letter }
 import ./levels { Level, level_count }
+import ./naming { Name }
 import ./poles { Pole }
 
 pub type Command =
   | put(List<(Horse, Pole)>)
-  | lift(List<Horse>)
-  | swap(Horse, Horse)
+  | lift(List<Name>)
+  | swap(Name, Name)
   | clear
   | ride
   | hint
@@ -67,7 +68,7 @@ fn parse_seats(words: [Str]) -> List<(Horse, Pole)> {
   seats
 }
 
-fn parse_lifted(words: [Str]) -> List<Horse> {
+fn parse_lifted(words: [Str]) -> List<Name> {
   for at in 1..words.size {
     if words[at - 1] is "on" | "off" and Pole.from_name(words[at]) is not none {
       fail Misread { message: "Name each horse without its pole, as in: take pip" }
@@ -79,13 +80,19 @@ fn parse_lifted(words: [Str]) -> List<Horse> {
     fail Misread { message: "Name the horses to take off, as in: take pip" }
   }
 
-  names.map(name => parse_horse(name))
+  names.map(name => parse_name(name))
 }
 
 fn parse_swap(words: [Str]) -> Command {
   [first, second] = words.filter(word => word is not "and" | "with")
     else fail Misread { message: "Name two horses to swap, as in: swap pip clover" }
-  :swap(parse_horse(first), parse_horse(second))
+  :swap(parse_name(first), parse_name(second))
+}
+
+// What a lone letter means depends on the board, so that's left for later.
+fn parse_name(word: Str) -> Name {
+  if word.size == 1 and Letter.of(word[0].upper_ascii()) is some(letter) { return :letter(letter) }
+  :horse(parse_horse(word))
 }
 
 // The start of a name is enough.

@@ -4,9 +4,10 @@ test parse {
   "put Clover on B"         => :put([(:clover, :b)])
   "  c b,  PI a "           => :put([(:clover, :b), (:pip, :a)])
   "a a"                     => :put([(:acorn, :a)])
-  "take pip and clover off" => :lift([:pip, :clover])
-  "take p off, c off"       => :lift([:pip, :clover])
-  "swap pip with major"     => :swap(:pip, :major)
+  "take pip and clover off" => :lift([:horse(:pip), :horse(:clover)])
+  "take p off, c off"       => :lift([:letter('P'), :letter('C')])
+  "take B bu"               => :lift([:letter('B'), :horse(:button)])
+  "swap pip with major"     => :swap(:horse(:pip), :horse(:major))
   ""                        => :look
   "clear"                   => :clear
   "help"                    => :help
@@ -50,7 +51,13 @@ fn Wording.new(seed: u64) -> Wording {
   }
 }
 
-fn Wording.horses(self) -> List<Horse> { @seats.map(seat => seat.0) }
+// How a take or a swap should read the names.
+fn Wording.horses(self) -> List<Name> {
+  List.filled_by(@seats.size, i => {
+    horse = @seats[i].0
+    if @names[i].size == 1 { Name.letter(horse.initial()) } else { Name.horse(horse) }
+  })
+}
 
 // Each horse and then its pole, with this between them.
 fn Wording.pairs(self, link: Str) -> Text {

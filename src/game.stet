@@ -4,6 +4,7 @@ import ./commands { Command }
 import ./hints
 import ./horses { Horse }
 import ./levels { Level, level_count }
+import ./naming { Name, can_only_mean, horse_to_move }
 import ./poles { Pole }
 import ./puzzle { keeps }
 import ./telling
@@ -31,6 +32,8 @@ const help = """
     clover b pip a    put several at once
     take pip          take horses off their poles
     swap pip clover   exchange two horses
+    take a, swap a b  a pole's letter names the horse on it (if that's also the
+                      initial of a horse that isn't there, type a name instead)
     clear             take off all but the bolted horses
     ride              watch the escape, as often as you like
     hint              get one step toward a solution
@@ -87,7 +90,7 @@ pub fn Game.respond(edit self, line: Str) -> List<Text> {
 }
 
 fn has_several_moves(command: Command) -> Bool {
-  (command is :put(seats) and seats.size > 1) or (command is :lift(horses) and horses.size > 1)
+  (command is :put(seats) and seats.size > 1) or (command is :lift(names) and names.size > 1)
 }
 
 // Whether a player who looks at this board would agree with the reason.
@@ -99,6 +102,12 @@ spec fn is_true_of(reason: Refusal, board: Board) -> Bool {
     :occupied(pole, horse) => board.seating.get(pole) == horse
     :same_pole(_, first, second) => first != second
     :not_placed(horse) => not board.is_placed(horse)
+    :no_such_initial(letter) => every horse: Horse { horse.initial() != letter }
+    :empty_pole(pole) => board.puzzle.poles.has(pole) and not board.seating.has(pole)
+    :ambiguous(horse, pole) => board.puzzle.horses.has(horse)
+      and board.puzzle.poles.has(pole)
+      and horse.initial() == pole.initial()
+      and board.seating.get(pole) != horse
     :still_waiting(horses) => every horse: Horse {
       horses.has(horse) == (board.puzzle.horses.has(horse) and not board.is_placed(horse))
     }
@@ -123,6 +132,17 @@ spec fn has_lifted(horses: [Horse], before: Board, after: Board) -> Bool {
     and every pole, horse in before.seating { after.seating.has(pole) == (not horses.has(horse)) }
 }
 
+// Whether each name can only mean one horse, and just those horses came off their poles.
+spec fn has_lifted_named(names: [Name], before: Board, after: Board) -> Bool {
+  keeps(before.seating, after.seating)
+    and (every name in names {
+      any _, horse in before.seating { can_only_mean(name, horse, before) }
+    })
+    and every pole, horse in before.seating {
+      after.seating.has(pole) == (not names.any(name => can_only_mean(name, horse, before)))
+    }
+}
+
 fn Game.obey(edit self, command: Command) -> List<Text> {
   // A command that's refused changes nothing, even if it names several horses.
   claim if fails { identical(self, old self) }
@@ -135,7 +155,7 @@ fn Game.obey(edit self, command: Command) -> List<Text> {
 
   // A line that puts or takes horses moves all that it names, and no others.
   claim if succeeds and command is :put(seats) { has_placed(seats, old @board, @board) }
-  claim if succeeds and command is :lift(horses) { has_lifted(horses, old @board, @board) }
+  claim if succeeds and command is :lift(names) { has_lifted_named(names, old @board, @board) }
 
   // Only a move or a change of puzzle touches the board. A ride or a hint doesn't.
   claim if command is :ride | :hint | :look | :list_puzzles | :help | :quit {
@@ -144,8 +164,9 @@ fn Game.obey(edit self, command: Command) -> List<Text> {
 
   match command {
     :put(seats) => @board = with_placed(copy @board, seats)
-    :lift(horses) => @board = with_lifted(copy @board, horses)
-    :swap(first, second) => @board.swap(first, second)
+    :lift(names) =>
+      @board = with_lifted(copy @board, names.map(name => horse_to_move(name, @board)))
+    :swap(first, second) => @board.swap(horse_to_move(first, @board), horse_to_move(second, @board))
     :clear => @board.clear()
     :look => {}
     :ride => return @ride()

@@ -10,6 +10,16 @@ fn Game.play(edit self, lines: [Str]) -> Text {
   answer
 }
 
+// Who is on each of the puzzle's poles.
+fn Game.seats(self) -> Text {
+  @board.puzzle.poles.map(pole => "{@board.seating.get(pole)?.title else "_"}").join(" ")
+}
+
+fn Game.seats_after(edit self, line: Str) -> Text {
+  _ = @respond(line)
+  @seats()
+}
+
 test "a lost ride leaves the horses in place, to be rearranged" {
   var game = Game.new(1)
   expect game.play(["pip b clover a major c", "ride"]).contains("First wish broken: 1.")
@@ -32,6 +42,73 @@ test "a pole that's mentioned isn't taken for the horse with its initial" {
   var game = Game.new(1)
   _ = game.play(["pip c clover a", each("take pip off c", "take pip on c", "swap pip on c")])
   expect game.board.pole_of(:clover) == :a
+}
+
+test "a letter that could be a horse or a pole is refused, and two letters are the horse" {
+  var game = Game.new(2)
+  _ = game.play(["clover b pip d dahlia a button c"])
+  expect game.play(["swap b d"]) == "B could be Button or pole B. Type the horse's name."
+  expect game.play(["take D"]) == "D could be Dahlia or pole D. Type the horse's name."
+  expect game.seats() == "Dahlia Clover Button Pip Major"
+  expect game.seats_after("swap bu da") == "Button Clover Dahlia Pip Major"
+}
+
+test "a pole's letter names its horse, if no horse in the puzzle has that initial" {
+  var game = Game.new(5)
+  _ = game.play(["dahlia c rosie g"])
+  expect game.seats_after("swap c g") == "Major _ Rosie _ _ Button Dahlia Sprout"
+  expect game.seats_after("take G") == "Major _ Rosie _ _ Button _ Sprout"
+  expect game.play(["take g"]) == "Pole G is empty."
+  expect game.play(["take h"]) == "Sprout is bolted on, and can't be moved."
+  expect game.play(["swap r with a"]) == "Major is bolted on, and can't be moved."
+  expect game.seats_after("take c rosie r") == "Major _ _ _ _ Button _ Sprout"
+}
+
+test "a horse's initial names it while it's on the pole with that letter" {
+  var game = Game.new(2)
+  _ = game.play(["c c d d p a"])
+  expect game.seats_after("swap c p") == "Clover _ Pip Dahlia Major"
+  expect game.play(["take c"]) == "C could be Clover or pole C. Type the horse's name."
+  expect game.play(["take b"]) == "B could be Button or pole B. Type the horse's name."
+  expect game.seats_after("take a, d") == "_ _ Pip _ Major"
+}
+
+test "inner poles are named by their letters too" {
+  var game = Game.new(8)
+  expect game.play(["kite w juniper y dahlia c", "take w b d"])
+    == "B could be Button or pole B. Type the horse's name.\nNone of them was moved."
+  expect game.seats_after("swap w and y") == "_ _ Dahlia _ Major Sprout Juniper Acorn Kite"
+  expect game.seats_after("take k y c off") == "_ _ _ _ Major Sprout Juniper Acorn _"
+}
+
+test "a letter that isn't one of the puzzle's poles is an initial" {
+  var game = Game.new(1)
+  expect game.play(["clover c", "ride"]) == "Nobody gets left behind. Still to place: Pip, Major"
+  expect game.play(["take pip off c"]) == "Name each horse without its pole, as in: take pip"
+  expect game.play(["take w"]) == "No horse is called \"w\"."
+  expect game.play(["take d"]) == "Dahlia isn't in this puzzle."
+  expect game.play(["take p"]) == "Pip isn't on a pole."
+  expect game.seats() == "_ _ Clover"
+}
+
+test "the leftmost letter that's refused gives the reason, whatever is wrong with the others" {
+  faults = [
+    ("b", "B could be Button or pole B. Type the horse's name."),
+    ("g", "Pole G is empty."),
+    ("h", "Sprout is bolted on, and can't be moved."),
+    ("k", "Kite isn't in this puzzle."),
+    ("q", "No horse is called \"q\"."),
+    ("t", "Tango isn't on a pole."),
+  ]
+  (left, reason) = each(faults)
+  var game = Game.new(5)
+  _ = game.play(["rosie c"])
+  for (right, _) in faults {
+    expect game.play(["swap {left} {right}"]) == reason
+    expect game.play(["take c {left} {right}"]) == "{reason}\nNone of them was moved."
+  }
+
+  expect game.seats() == "Major _ Rosie _ _ Button _ Sprout"
 }
 
 test "a horse that's told to get off a pole isn't put on it" {

@@ -6,6 +6,8 @@ pub type Count = Int where 0 <= it <= 9
 // What a horse does to the ride as it leaves.
 pub type Trick = plain | reverses | jumps
 
+pub type Letter = u8 where 'A' <= it <= 'Z'
+
 // No two names begin with the same letter, so a player can type just that.
 pub table Horse | title: Str | number: Count | trick: Trick {
   acorn         | "Acorn"    | 3             | :plain
@@ -23,3 +25,5 @@ pub table Horse | title: Str | number: Count | trick: Trick {
   tango         | "Tango"    | 1             | :reverses
   vesper        | "Vesper"   | 0             | :jumps
 }
+
+pub fn Horse.initial(self) -> Letter { @title[0] }

@@ -1,6 +1,6 @@
 // The shape of the largest carousel. A smaller one lacks some poles, which counts the same as
 // leaving them empty.
-import ./horses { Horse }
+import ./horses { Horse, Letter }
 
 pub const spoke_count = 8
 
@@ -22,6 +22,8 @@ pub table Pole | letter: Str | ring: Ring | spoke: Spoke {
   y            | "Y"         | :inner     | 4
   z            | "Z"         | :inner     | 6
 }
+
+pub fn Pole.initial(self) -> Letter { @letter[0] }
 
 // Which horse is on which pole. An empty pole has no entry.
 pub type Seating = Map<Pole, Horse>

@@ -140,6 +140,11 @@ pub fn refusal(reason: Refusal) -> List<Text> {
       "{first.title} and {second.title} can't both go on pole {pole.letter}.",
     ]
     :not_placed(horse) => ["{horse.title} isn't on a pole."]
+    :no_such_initial(letter) => ["No horse is called \"{Char(letter.lower_ascii())}\"."]
+    :empty_pole(pole) => ["Pole {pole.letter} is empty."]
+    :ambiguous(horse, pole) => [
+      "{pole.letter} could be {horse.title} or pole {pole.letter}. Type the horse's name.",
+    ]
     :still_waiting(horses) => wrapped("Nobody gets left behind. Still to place:", titles(horses))
   }
 }
