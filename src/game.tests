@@ -288,3 +288,40 @@ test "the ride that's printed is the model's, and so is its verdict" (level: Lev
 
   expect game.play(["puzzles"]).count(", solved") == Int(is_won)
 }
+
+// A game with most of its horses on random poles.
+fn scattered(level: Level, edit rng: random.Rng) -> Game {
+  var game = Game.new(level)
+  loose = game.board.waiting()
+  free = game.board.puzzle.poles.filter(pole => not game.board.seating.has(pole))
+  for i, pole in rng.sample(free, loose.size) {
+    if rng.chance(0.8) { game.board.put(loose[i], pole) }
+  }
+
+  game
+}
+
+test "any letter moves the horse that the model says, or nothing" (level: Level, seed: u64) {
+  var rng = random.new(seed)
+  start = scattered(level, edit rng)
+  (puzzle, seating) = (start.board.puzzle, start.board.seating)
+  others =
+    puzzle.poles.map(pole => "{pole.letter}") + puzzle.horses.map(horse => "{horse.name[..2]}")
+  for letter in "abcdefghijklmnopqrstuvwxyz".chars {
+    other = others[rng.below(others.size)]
+    var words: List<Text> = ["{letter}", other]
+    rng.shuffle(edit words)
+    named = words.filter_map(word => model.named_by(puzzle, seating, word))
+    (lifted, swapped): (Seating?, Seating?) = match named {
+      [first, second] =>
+        (model.lift(puzzle, seating, named), model.swap_horses(puzzle, seating, first, second))
+      else => (none, none)
+    }
+
+    for (verb, moved) in [("take", lifted), ("swap", swapped)] {
+      var game = copy start
+      expect game.play(["{verb} {words.join(" ")}"]).contains("GATE") == (moved is not none)
+      expect game.board.seating == (moved else seating)
+    }
+  }
+}

@@ -113,3 +113,14 @@ pub fn swap_horses(puzzle: Puzzle, seating: Seating, first: Horse, second: Horse
 
   next
 }
+
+// The horse that a word names in a take or a swap, or none if the word is refused.
+pub fn named_by(puzzle: Puzzle, seating: Seating, word: Str) -> Horse? {
+  typed = word.lower_ascii()
+  horse = puzzle.horses.first_where(each => each.name.starts_with(typed))
+  match (puzzle.poles.first_where(each => each.name == typed), horse) {
+    (some(pole), none) => seating.get(pole)
+    (some(pole), some(_)) => if seating.get(pole) == horse { horse } else { none }
+    (none, _) => horse
+  }
+}

@@ -18,6 +18,11 @@ expect_text 'First wish broken: 6. Major, the leader, wants to leave last.'
 expect_text 'at least 2 horses have to move'
 expect_text 'Every wish came true.'
 
+# A very long take, of a horse that's named by its pole.
+{ printf 'pip a\ntake'; head -c 1000000 /dev/zero | tr '\0' a | sed 's/a/ a/g'; printf '.\n'; } |
+  "$PROGRAM" > out
+[ "$(grep -c 'To place: Clover 1, Pip 2, Major 2' out)" = 2 ]
+
 # Bytes that aren't text, and a very long line, are answered like any other mistake.
 { printf '\377\000\n'; head -c 10000000 /dev/zero | tr '\0' x; printf '\nquit\n'; } | "$PROGRAM" > out
 [ "$(grep -ac "I don't understand" out)" = 2 ]
