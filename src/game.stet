@@ -143,6 +143,21 @@ spec fn has_lifted_named(names: [Name], before: Board, after: Board) -> Bool {
     }
 }
 
+// Whether each name can only mean one horse, and just those two changed places.
+spec fn has_swapped(first: Name, second: Name, before: Board, after: Board) -> Bool {
+  any one: Horse {
+    any other: Horse {
+      can_only_mean(first, one, before)
+        and can_only_mean(second, other, before)
+        and every pole: Pole {
+          had = before.seating.get(pole)
+          after.seating.get(pole)
+            == if had == one { other } else if had == other { one } else { had }
+        }
+    }
+  }
+}
+
 fn Game.obey(edit self, command: Command) -> List<Text> {
   // A command that's refused changes nothing, even if it names several horses.
   claim if fails { identical(self, old self) }
@@ -153,9 +168,12 @@ fn Game.obey(edit self, command: Command) -> List<Text> {
 
   claim @is_scored_from(old self, command is :ride)
 
-  // A line that puts or takes horses moves all that it names, and no others.
+  // A line that puts, takes or swaps horses moves all that it names, and no others.
   claim if succeeds and command is :put(seats) { has_placed(seats, old @board, @board) }
   claim if succeeds and command is :lift(names) { has_lifted_named(names, old @board, @board) }
+  claim if succeeds and command is :swap(first, second) {
+    has_swapped(first, second, old @board, @board)
+  }
 
   // Only a move or a change of puzzle touches the board. A ride or a hint doesn't.
   claim if command is :ride | :hint | :look | :list_puzzles | :help | :quit {

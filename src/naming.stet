@@ -21,6 +21,15 @@ pub spec fn can_only_mean(name: Name, horse: Horse, board: Board) -> Bool {
 // Fails unless the horse can be taken off, so that the leftmost fault in a line is the one that's
 // reported, whatever its kind.
 pub fn horse_to_move(name: Name, board: Board) -> Horse {
+  claim if succeeds {
+    can_only_mean(name, result, board) and board.can_lift(result)
+  }
+
+  // No name is refused that leaves no doubt, if its horse can move.
+  claim every horse: Horse {
+    if can_only_mean(name, horse, board) and board.can_lift(horse) { succeeds and result == horse }
+  }
+
   horse = match name {
     :horse(named) => named
     :letter(letter) => read_letter(letter, board)
