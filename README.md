@@ -45,8 +45,10 @@ putting the answer into words.
 - **The score.** A puzzle is marked solved by a winning ride of it, and by nothing else.
 - **The moves.** Putting one horse on a pole, taking one off, swapping two and clearing the board
   are accepted exactly when they're legal, and move just the horses that they should. No horse is on
-  two poles, and a bolted horse never moves. A put or a take that's accepted moves all the horses
-  that it names, and no others.
+  two poles, and a bolted horse never moves. A put, a take or a swap that's accepted moves all
+  the horses that it names, and no others.
+- **Lone letters.** A take or a swap never moves a horse on a letter that could mean a different
+  horse or pole of the puzzle. A letter that leaves no doubt is read as its horse, if that can move.
 - **Refusals.** A refused move or ride changes nothing, and its reason is true of the board that you
   see, or of the line that you typed.
 - **The solver** finds every winning arrangement, and nothing else.
@@ -56,9 +58,9 @@ putting the answer into words.
   that keeps them all, and you're told to ride exactly when you'd win. Following the hints wins from
   any start.
 
-The claims take some things as given: the tables of horses and poles, the rule of the count at the
-top of src/ride.stet, and what each wish means, which is `is_met` in src/wishes.stet. They're about
-calls that return, so they don't rule out a panic.
+The claims take some things as given: the tables of horses and poles with their initials, the rule
+of the count at the top of src/ride.stet, and what each wish means, which is `is_met` in
+src/wishes.stet. They're about calls that return, so they don't rule out a panic.
 
 ## What's only tested
 - That each of the ten puzzles can be solved. Every arrangement of each is tried on a separate model,
@@ -67,10 +69,12 @@ calls that return, so they don't rule out a panic.
 - That a hint places the waiting horse that would leave soonest. Hints are also followed on puzzles
   with many solutions, and each one is judged by the model.
 - Reading commands. Random moves are written in many ways, and each has to be read as it was meant,
-  or refused.
-- That a legal put or take is accepted when it's typed, that a horse sent to two poles ends on the
-  later one, and that `swap` and `clear` run those moves. Random typed moves are compared with the
-  model's.
+  or refused. That includes telling a lone letter from a name, and dropping a final period.
+- That a legal put, take or swap is accepted when it's typed, that a horse sent to two poles ends on
+  the later one, and that `clear` runs that move. Random typed moves are compared with the model's,
+  and so is every letter, on random boards.
+- Which true reason a refused letter gets, and that it's the leftmost letter's.
+- That typing a hint's sentence makes its move, for each loose horse and free pole of each puzzle.
 - That `next` and `puzzle` open the right puzzle, and that the hint is for the board in play.
 - All that's printed, including the picture, the told escape and the words of a hint.
 - That odd or damaged input doesn't make the game panic.
