@@ -1,7 +1,8 @@
 # Notes
 
 ## Open questions about the spec
-- **Does a take that names no known horse add "None of them was moved."?** Here it does if the fault is a lone letter, as in `take pip q`, since that's a refused take with several letters or names. A line that can't be read at all, such as `take pip zebra` or `take pip off c`, gets only its complaint.
+- **Does a stray semicolon break the form of a `make`?** Here it doesn't: an empty part is skipped, so a line may end with `;`.
+- **Is a wish that could never be met, such as `pip 9` among five horses or `pip after pip`, a broken form?** Here it isn't, so it gets `No arrangement meets all those wishes.` But `pip 0` is, since places start at 1.
 
 ## Rules that must always hold
 1. Every horse on the carousel leaves exactly once.
@@ -14,6 +15,9 @@
 8. A puzzle is marked solved by a winning ride of it, and by nothing else.
 9. A take or a swap never moves a horse on a letter that could mean a different horse or pole of this puzzle.
 10. When a hint tells me to put or take a horse, typing that sentence as it's printed makes that move.
+11. Every made or dealt puzzle that opens can be solved, and has exactly as many winning arrangements as it says.
+12. A deal is the same puzzle in every run, whatever was played before.
+13. A refused make or deal changes nothing, and winning a made or dealt puzzle never marks one of the ten solved.
 
 ## Other rules
 - Each puzzle gives its own opening count, which starts at pole A, going forward, in the outer ring.
@@ -34,8 +38,18 @@
   3. If the puzzle has both, and that horse is elsewhere or waiting, it's refused with `B could be Button or pole B. Type the horse's name.`
   4. If the puzzle has no such pole, it's a horse's initial.
 - A horse that's named by its pole is treated as if its name had been typed. Two or more letters of a name always mean the horse, and so does an initial in a put.
-- If several letters are refused, the reason is the leftmost one's. A refused take with several letters or names adds `None of them was moved.`
+- If several letters are refused, the reason is the leftmost one's. A refused take with several letters or names adds `None of them was moved.`, even if the fault is a lone letter, as in `take pip q`. A line that can't be read at all, such as `take pip zebra` or `take pip off c`, gets only its complaint.
 - One period at the end of a line is dropped, with any spaces around it, before the line is read, so a complaint quotes the line without it. Any other period is refused.
-- A hint moves nothing and costs nothing. It places the waiting horse that would leave soonest. If no solution keeps the placed horses, it names one to take off, from a solution that moves the fewest.
+- A hint moves nothing and costs nothing. It places the waiting horse that would leave soonest, in one of the solutions that keep the placed horses. If no solution keeps the placed horses, it names one to take off, from a solution that moves the fewest.
 - Every puzzle is open from the start. Leaving one forgets its arrangement, and nothing is saved between runs.
+- A made puzzle's wishes are, in order: each listed foal follows its mother if she's listed (Pip, Button, Sprout, Acorn), then the typed wishes, then Major leaves last. A wish that's typed twice is listed twice.
+- In a `make`, "and" or a comma may go between the horses that are listed or bolted, and "on" before a bolt's pole. Its numbers, like a deal's, are plain digits.
+- A `make` is refused, with a reason that's true of the line, if it breaks the forms in README.md, repeats a part other than a wish, lists or bolts a horse twice, names a horse or pole that its puzzle lacks, or can't give each horse its own pole. Otherwise, if over eight poles have no bolted horse, it gets `Bolt more horses: at most 8 poles can be free.` Otherwise, if nothing wins, it gets `No arrangement meets all those wishes.`
+- Two arrangements differ if any horse is on a different pole, even if the horses leave in the same order.
+- A deal with missing or wrong numbers gets `Deal 5 to 12 horses, with a number from 1 to 999, as in: deal 7 41`
+- Each deal is a puzzle that `make` would accept. It has exactly one winning arrangement, a foal and its mother, at most half its horses bolted, and at most two wishes of the typed kinds. From eight horses up, it has inner poles, a horse that jumps and one that reverses. Each size's first 100 deals all differ, in more than the order of their lists.
+- A made or dealt puzzle is headed `Your own puzzle` or `Deal 41 with 7 horses`, and says how many arrangements win in place of a story. It always opens with only the bolted horses placed, even if it's the one in play.
+- A win of one ends at `Every wish came true. The horses are free!`, and a deal below 999 adds `Type next for another.` At 999, or in a made puzzle, `next` says `This is the last puzzle.`
+- From a made or dealt puzzle, `puzzle 4` opens puzzle 4 afresh, and `puzzles` marks none with `>`. That list always ends with `For a new one, try: deal 7`
+- Every answer comes within a second.
 - The game exits with 0 at `quit` or the end of its input, 1 if its input can't be read, 2 for a wrong command line, and 101 if its output can't be written. A closed pipe ends it with 141.
