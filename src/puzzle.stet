@@ -6,8 +6,8 @@ import ./wishes { Wish, is_met }
 
 // There may be more poles than horses. Those that are left over stay empty.
 pub data Puzzle {
-  title: Text,
-  story: Text,
+  title: Text = "",  // A puzzle that's made or dealt has no title or story.
+  story: Text = "",
   poles: List<Pole>,
   horses: List<Horse>,
   bolted: Seating = Map(),  // The player can't move these horses.
