@@ -43,7 +43,7 @@
 - A hint moves nothing and costs nothing. It places the waiting horse that would leave soonest, in one of the solutions that keep the placed horses. If no solution keeps the placed horses, it names one to take off, from a solution that moves the fewest.
 - Every puzzle is open from the start. Leaving one forgets its arrangement, and nothing is saved between runs.
 - A made puzzle's wishes are, in order: each listed foal follows its mother if she's listed (Pip, Button, Sprout, Acorn), then the typed wishes, then Major leaves last. A wish that's typed twice is listed twice.
-- In a `make`, "and" or a comma may go between the horses that are listed or bolted, and "on" before a bolt's pole. Its numbers, like a deal's, are plain digits.
+- In a `make`, "and" or a comma may go between the horses that are listed or bolted, and "on" before a bolt's pole.
 - A `make` is refused, with a reason that's true of the line, if it breaks the forms in README.md, repeats a part other than a wish, lists or bolts a horse twice, names a horse or pole that its puzzle lacks, or can't give each horse its own pole. Otherwise, if over eight poles have no bolted horse, it gets `Bolt more horses: at most 8 poles can be free.` Otherwise, if nothing wins, it gets `No arrangement meets all those wishes.`
 - Two arrangements differ if any horse is on a different pole, even if the horses leave in the same order.
 - A deal with missing or wrong numbers gets `Deal 5 to 12 horses, with a number from 1 to 999, as in: deal 7 41`

@@ -1,9 +1,11 @@
 // Reads one line from the player.
 import printf
-import ./horses { Horse, Letter }
+import ./horses { Count, Horse, Letter }
 import ./levels { Level, level_count }
 import ./naming { Name }
 import ./poles { Pole }
+import ./recipe { InnerCount, OuterCount, Recipe }
+import ./wishes { Turn, Wish }
 
 pub type Command =
   | put(List<(Horse, Pole)>)
@@ -15,6 +17,7 @@ pub type Command =
   | look
   | list_puzzles
   | open(Level)
+  | make(Recipe)
   | next
   | help
   | quit
@@ -40,6 +43,7 @@ pub fn parse(typed: Str) -> Command {
     ["hint"] => :hint
     ["puzzles"] | ["puzzle"] => :list_puzzles
     ["puzzle", number] => :open(parse_level(number))
+    ["make", ..] => :make(parse_recipe(plain.trim().trim_prefix("make")))
     ["next"] => :next
     ["help"] | ["rules"] | ["?"] => :help
     ["quit"] | ["exit"] | ["q"] => :quit
@@ -49,7 +53,7 @@ pub fn parse(typed: Str) -> Command {
 }
 
 // "On" may come before a pole, and "and" before a horse.
-fn parse_seats(words: [Str]) -> List<(Horse, Pole)> {
+fn parse_seats(words: [Str], example: Str = "pip a clover b") -> List<(Horse, Pole)> {
   var names = List<Str>()
   for word in words {
     filler = if names.size % 2 == 1 { "on" } else { "and" }
@@ -57,7 +61,7 @@ fn parse_seats(words: [Str]) -> List<(Horse, Pole)> {
   }
 
   if names.is_empty() or names.size % 2 == 1 or names.any(name => is_filler(name)) {
-    fail Misread { message: "Give each horse a pole, as in: pip a clover b" }
+    fail Misread { message: "Give each horse a pole, as in: {example}" }
   }
 
   var seats = List<(Horse, Pole)>()
@@ -87,6 +91,79 @@ fn parse_swap(words: [Str]) -> Command {
   [first, second] = words.filter(word => word is not "and" | "with")
     else fail Misread { message: "Name two horses to swap, as in: swap pip clover" }
   :swap(parse_name(first), parse_name(second))
+}
+
+fn parse_recipe(line: Str) -> Recipe {
+  var poles: (OuterCount, InnerCount)? = none, horses: List<Horse>? = none, opening: Count = 0
+  var bolts = List<(Horse, Pole)>(), wishes = List<Wish>(), seen = Set<Text>()
+  for part in line.split(';') {
+    words = part.words().list()
+    first = words.first() else continue
+    match first {
+      "poles" => poles = parse_pole_counts(words[1..])
+      "horses" => horses = words[1..].filter(word => word != "and").map(word => parse_horse(word))
+      "count" => opening = parse_opening(words[1..])
+      "bolt" => bolts = parse_seats(words[1..], example: "bolt major a pip c")
+      else => {
+        wishes.push(parse_wish(words))
+        continue
+      }
+    }
+
+    if seen.has(first) {
+      fail Misread { message: "Only one part can begin with {quoted(first)}." }
+    }
+
+    seen.add(first)
+  }
+
+  (some((outer, inner)), some(listed)) = (poles, horses) else fail Misread {
+    message: "Give the poles and the horses, as in: make poles 4; horses clover pip major",
+  }
+
+  Recipe { outer, inner, horses: listed, opening, bolts, wishes }
+}
+
+fn parse_pole_counts(words: [Str]) -> (OuterCount, InnerCount) {
+  if number_pair(words, second: 0) is some((first, second))
+      and OuterCount.of(first) is some(outer)
+      and InnerCount.of(second) is some(inner) {
+    return (outer, inner)
+  }
+
+  fail Misread { message: "Give 3 to 8 outer poles, and up to 4 inner ones, as in: poles 6 3" }
+}
+
+// Reads two numbers, of which the second may be left out.
+fn number_pair(words: [Str], second: Int) -> (Int, Int)? {
+  match words {
+    [one] => (try one.to_int(), second)
+    [one, two] => (try one.to_int(), try two.to_int())
+    else => none
+  }
+}
+
+fn parse_opening(words: [Str]) -> Count {
+  if words is [word] and word.to_int() is some(number) and Count.of(number) is some(count) {
+    return count
+  }
+
+  fail Misread { message: "Give an opening count from 0 to 9, as in: count 2" }
+}
+
+fn parse_wish(words: [Str]) -> Wish {
+  if words is [later, "after", earlier] {
+    wisher = parse_horse(later)
+    return :before(parse_horse(earlier), wisher)
+  }
+
+  horse = find_horse(words[0])
+    else fail Misread { message: "No part can begin with {quoted(words[0])}. Try: help" }
+  if words is [_, word] and word.to_int() is some(number) and Turn.of(number) is some(turn) {
+    return :on_turn(horse, turn)
+  }
+
+  fail Misread { message: "Write a wish as in: kite after dahlia, or as in: juniper 4" }
 }
 
 // What a lone letter means depends on the board, so that's left for later.

@@ -136,6 +136,55 @@ test complaint {
   "clover b. pip a"             => "\"b.\" isn't a pole's letter."
 }
 
+test "the parts of a make come in any order, and its names are read as in a put" {
+  recipe = Recipe {
+    outer: 6,
+    inner: 3,
+    horses: [:clover, :pip, :kite, :major],
+    opening: 2,
+    bolts: [(:clover, :b), (:major, :x)],
+    wishes: [:before(:clover, :kite), :on_turn(:pip, 2)],
+  }
+
+  line = each(
+    "make poles 6 3; count 2; horses clover pip kite major; bolt clover b major x; k after c; p 2",
+    " MAKE Ki after cl;bolt c on b, m on x ;Pip 2; horses c, p, k and m; count 2;; poles 6 3; .",
+  )
+  expect parse(line) == :make(recipe)
+}
+
+test "a make needs only its poles and horses" {
+  expect parse("make poles 3{each("", " 0")}; horses c p m")
+    == :make(Recipe { outer: 3, inner: 0, horses: [:clover, :pip, :major], opening: 0 })
+}
+
+test "a make that breaks a form is told which" {
+  needed = "Give the poles and the horses, as in: make poles 4; horses clover pip major"
+  poles = "Give 3 to 8 outer poles, and up to 4 inner ones, as in: poles 6 3"
+  count = "Give an opening count from 0 to 9, as in: count 2"
+  bolt = "Give each horse a pole, as in: bolt major a pip c"
+  wish = "Write a wish as in: kite after dahlia, or as in: juniper 4"
+  for (message, lines) in [
+    (needed, "|poles 3|horses c p m"),
+    (poles, "poles|poles 2|poles 9|poles 8 5|poles 8 -1|poles 6 3 1|poles six|poles 3 horses c"),
+    (count, "count|count 10|count -1|count 1 2|count two"),
+    (bolt, "bolt|bolt major|bolt major a pip"),
+    (wish, "pip|pip 0|pip 2 3|pip after|pip before clover|pip 99999999999999999999"),
+    ("No horse is called \"z\".", "horses c z m|bolt z a|z after pip|pip after z"),
+    ("\"q\" isn't a pole's letter.", "bolt major q"),
+    ("No part can begin with \"pole\". Try: help", "pole 3"),
+  ] {
+    for line in lines.split('|') { expect (line, complaint("make {line}")) == (line, message) }
+  }
+}
+
+test "only a wish may be repeated" {
+  line = "make poles 3; horses c p m; count 0; bolt m a; pip 2"
+  (name, rest) = each(("poles", "3"), ("horses", "kite"), ("count", "0"), ("bolt", "pip b"))
+  expect complaint("{line}; {name} {rest}") == "Only one part can begin with \"{name}\"."
+  expect complaint("{line}; pip 2") == "none"
+}
+
 test "a period is dropped only once, and only from the end" {
   line = each("ride", "puzzle 10", "Put Clover on B", "take c, pip off", "swap a with pip")
   expect parse("{line}.") == parse(line) and parse("{line} . ") == parse(line)
@@ -147,7 +196,7 @@ test "a period is dropped only once, and only from the end" {
 }
 
 test "a complaint is short, and repeats no control character" (line: Text) {
-  message = complaint("\u{1b}[2J{line}")
+  message = complaint("{each("", "make ", "make horses ")}\u{1b}[2J{line}")
   expect message.char_count() <= 80
   expect not message.contains("\u{1b}")
 }

@@ -7,6 +7,7 @@ import ./levels { Level, level_count }
 import ./naming { Name, can_only_mean, horse_to_move }
 import ./poles { Pole }
 import ./puzzle { keeps }
+import ./recipe { Flaw, Recipe }
 import ./telling
 
 const welcome = """
@@ -40,41 +41,57 @@ const help = """
     look              see the carousel again (so does an empty line)
     next, puzzle 4    leave this puzzle for another
     puzzles           list the puzzles
+    make ...          play a puzzle of your own, as below
     help, quit
+  MAKING A PUZZLE
+    make poles 5 1; horses clover pip kite major; bolt major w; kite after pip
+    Semicolons separate the parts, in any order. It needs poles and horses.
+    poles 6 3         3 to 8 outer poles from A, then any inner ones from W
+                      (W, X, Y and Z need A, C, E and G)
+    horses pip ...    three or more, including Major
+    count 2           the opening count, from 0 to 9 (or else 0)
+    bolt major e ...  bolt horses to poles, leaving at most 8 poles free
+    kite after pip    a wish, and so is juniper 4 (leave 4th); give up to six
+    Each foal follows its mother if she's listed, and Major leaves last.
+    The horses are Clover and her foal Pip, Dahlia and Button, Rosie and Sprout,
+    Juniper and Acorn, and Ember, Flint, Kite, Tango, Vesper and Major.
   """
 
+// Where the puzzle in play came from.
+type Origin = level(Level) | made(winner_count: Size)
+
 pub type Game {
-  level: Level,
+  origin: Origin,
   board: Board,
   solved: Set<Level> = Set(),
   pub readonly is_over: Bool = false,
 }
   // The puzzle that a win is counted for is the one on the board.
-  claim identical(@board.puzzle, levels.puzzle_at(@level))
+  claim if @origin is :level(level) { identical(@board.puzzle, levels.puzzle_at(level)) }
 
 pub fn Game.new(level: Level) -> Game {
-  claim result.level == level and result.solved.is_empty()
+  claim result.origin == :level(level) and result.solved.is_empty()
 
-  Game { level, board: Board.new(levels.puzzle_at(level)) }
+  Game { origin: :level(level), board: Board.new(levels.puzzle_at(level)) }
 }
 
 // Whether the same puzzles are solved as before, plus the one that was just won, if it was ridden.
 spec fn Game.is_scored_from(self, before: Game, has_ridden: Bool) -> Bool {
   is_win = has_ridden and before.board.puzzle.is_won_by(before.board.seating)
   every level: Level {
-    @solved.has(level) == (before.solved.has(level) or (is_win and level == before.level))
+    @solved.has(level) == (before.solved.has(level) or (is_win and before.origin == :level(level)))
   }
 }
 
 pub fn Game.greeting(self) -> List<Text> { [welcome, ""] + @introduction() }
 
 fn Game.introduction(self) -> List<Text> {
-  heading: List<Text> = [
-    "Puzzle {@level} of {level_count}: {@board.puzzle.title}",
-    @board.puzzle.story,
-    "",
-  ]
-  heading + telling.scene(@board)
+  heading: List<Text> = match @origin {
+    :level(level) => ["Puzzle {level} of {level_count}: {@board.puzzle.title}", @board.puzzle.story]
+    :made(winner_count) => ["Your own puzzle", telling.winners(winner_count)]
+  }
+
+  heading + [""] + telling.scene(@board)
 }
 
 pub fn Game.respond(edit self, line: Str) -> List<Text> {
@@ -82,8 +99,16 @@ pub fn Game.respond(edit self, line: Str) -> List<Text> {
   claim @is_scored_from(old self, commands.parse(line) returns :ride)
 
   command = commands.parse(line) catch e { return [e.message] }
-  @obey(command) catch reason {
-    var lines = telling.refusal(reason)
+  @answer(command)
+}
+
+fn Game.answer(edit self, command: Command) -> List<Text> {
+  @obey(command) catch e {
+    var lines: List<Text> = match e {
+      Refusal(reason) => telling.refusal(reason)
+      Flaw(reason) => [telling.flaw(reason)]
+    }
+
     if has_several_moves(command) { lines.push("None of them was moved.") }
     lines
   }
@@ -161,7 +186,7 @@ spec fn has_swapped(first: Name, second: Name, before: Board, after: Board) -> B
 fn Game.obey(edit self, command: Command) -> List<Text> {
   // A command that's refused changes nothing, even if it names several horses.
   claim if fails { identical(self, old self) }
-  claim if fails reason { is_true_of(reason, @board) }
+  claim if fails Refusal(reason) { is_true_of(reason, @board) }
   claim if fails :same_pole(pole, first, second) {
     command is :put(seats) and seats.has((first, pole)) and seats.has((second, pole))
   }
@@ -191,7 +216,8 @@ fn Game.obey(edit self, command: Command) -> List<Text> {
     :hint => return [@hint()]
     :list_puzzles => return @puzzle_list()
     :open(level) => return @open(level)
-    :next => return @open(Level.of(@level + 1) else return ["This is the last puzzle."])
+    :make(recipe) => return @make(recipe)
+    :next => return @next()
     :help => return [help]
     :quit => return @quit()
   }
@@ -263,17 +289,22 @@ fn Game.ride(edit self) -> List<Text> {
     return story + ["They creep back to their poles. Try again, or ask for a hint."]
   }
 
-  @solved.add(@level)
-  story + [@way_onward()]
+  match @origin {
+    :level(level) => {
+      @solved.add(level)
+      story + [@way_onward(level)]
+    }
+    :made(_) => story
+  }
 }
 
-fn Game.way_onward(self) -> Text {
+fn Game.way_onward(self, level: Level) -> Text {
   if @solved.size == level_count {
     return "That was the last of them. At dawn, the carousel turns with nobody on it."
   }
 
   tally = "You've solved {@solved.size} of {level_count}."
-  if @level < level_count { "{tally} Type next to go on." } else { "{tally} Try: puzzles" }
+  if level < level_count { "{tally} Type next to go on." } else { "{tally} Try: puzzles" }
 }
 
 fn Game.hint(self) -> Text { telling.hint(hints.for_board(@board)) }
@@ -282,7 +313,7 @@ fn Game.puzzle_list(self) -> List<Text> {
   var lines = List<Text>()
   for level in 1..=level_count {
     puzzle = levels.puzzle_at(level)
-    label = "{if level == @level { ">" } else { "" }} {level}".pad_start(4)
+    label = "{if @origin == :level(level) { ">" } else { "" }} {level}".pad_start(4)
     mark = if @solved.has(level) { ", solved" } else { "" }
     lines.push("{label}. {puzzle.title} ({puzzle.horses.size} horses{mark})")
   }
@@ -291,8 +322,19 @@ fn Game.puzzle_list(self) -> List<Text> {
 }
 
 fn Game.open(edit self, level: Level) -> List<Text> {
-  if level != @level { self = Game { ..Game.new(level), solved: @solved } }
+  if @origin != :level(level) { self = Game { ..Game.new(level), solved: @solved } }
   @introduction()
+}
+
+fn Game.make(edit self, recipe: Recipe) -> List<Text> {
+  (puzzle, winners) = recipe.make()
+  self = Game { origin: :made(winners.size), board: Board.new(puzzle), solved: @solved }
+  @introduction()
+}
+
+fn Game.next(edit self) -> List<Text> {
+  if @origin is :level(level) and Level.of(level + 1) is some(next) { return @open(next) }
+  ["This is the last puzzle."]
 }
 
 fn Game.quit(edit self) -> List<Text> {

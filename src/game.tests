@@ -209,7 +209,7 @@ test "any commands get answers that fit a terminal" (level: Level, orders: List<
   var game = Game.new(level)
   expect game.greeting().join("\n").lines().all(line => line.size <= 80)
   for command in orders {
-    answer = game.obey(command) catch reason { telling.refusal(reason) }
+    answer = game.answer(command)
     expect not answer.is_empty() and answer.join("\n").lines().all(line => line.size <= 80)
   }
 }
@@ -324,4 +324,118 @@ test "any letter moves the horse that the model says, or nothing" (level: Level,
       expect game.board.seating == (moved else seating)
     }
   }
+}
+
+// What follows the heading and the story.
+fn scene_in(introduction: Str) -> Text {
+  introduction.cut_text("\n\n").1 else panic("a blank line comes before the scene")
+}
+
+test "a made copy of puzzle 8 plays as that does, and has no puzzle after it" {
+  var game = Game.new(8), original = Game.new(8)
+  opened = game.play([
+    "make poles 6 3; count 2; horses dahlia button rosie sprout juniper acorn kite major; "
+      + "bolt major e sprout f acorn x; kite after dahlia",
+  ])
+  expect opened == "Your own puzzle\nIt has 1 winning arrangement.\n\n{original.play(["look"])}"
+  for line in ["hint", "take major", "dahlia d button b rosie c juniper a kite y"] {
+    expect game.play([line]) == original.play([line])
+  }
+
+  ride = game.play(["ride"])
+  expect ride.ends_with("\n\nEvery wish came true. The horses are free!")
+  expect original.play(["ride"]).starts_with("{ride}\n")
+  expect game.play(["next"]) == "This is the last puzzle."
+  expect game.play(["puzzles"]).count(">") == 0 and game.solved.is_empty()
+}
+
+test "either of two winning arrangements wins, and hints lead to the one that's begun" {
+  var game = Game.new(1)
+  expect game.play(["make poles 4; horses clover pip ember major"])
+    .starts_with("Your own puzzle\nIt has 2 winning arrangements.\n\n")
+  expect game.play(["clover a", "hint"]) == "Hint: so far so good. Put Pip on C."
+  expect game.play(["pip c ember d major b", "ride"]).ends_with("The horses are free!")
+  expect game.play(["clear", "ember a", "hint"]) == "Hint: so far so good. Put Clover on C."
+  expect game.play(["clover c pip b major d", "hint"]).ends_with("should be. Type ride.")
+  expect game.play(["ride"]).ends_with("The horses are free!")
+}
+
+test "a made puzzle starts bare, and the one that it left opens afresh" {
+  var game = Game.new(1)
+  opened = game.play(["clover b", "make poles 4; horses major pip clover; count 1"])
+  expect opened.contains("It has 4 winning arrangements.")
+  expect opened.contains("To place: Major 2, Pip 2, Clover 1")
+  expect game.play(["pip d", "hint"])
+    == "Hint: no solution keeps them all where they are. Take Pip off."
+  expect game.play(["pip b clover c major d", "ride"]).ends_with("The horses are free!")
+  expect scene_in(game.play(["puzzle 1"])) == Game.new(1).play(["look"])
+  expect game.play(["puzzles"]).starts_with(" > 1. The Open Gate (3 horses)\n")
+}
+
+test "a refused make says why, and leaves the puzzle in play" {
+  (parts, answer) = each(
+    ("poles 3; horses clover pip major; bolt major a", "No arrangement meets all those wishes."),
+    ("poles 3; horses c p m; clover after pip", "No arrangement meets all those wishes."),
+    ("poles 8 1; horses clover pip major", "Bolt more horses: at most 8 poles can be free."),
+    ("poles 8 2; horses c p m; bolt major a", "Bolt more horses: at most 8 poles can be free."),
+    ("poles 4 3; horses c p m", "Inner pole Y needs the outer pole on its spoke."),
+    ("poles 4; horses c p m pip", "Pip is listed twice."),
+    ("poles 4; horses", "List at least 3 horses."),
+    ("poles 4; horses c p k", "List Major among the horses."),
+    ("poles 3; horses c p k m", "You listed more horses than poles."),
+    ("poles 4; horses c p m; dahlia 1", "Dahlia isn't one of the horses that you listed."),
+    ("poles 4; horses c p m; bolt m e", "The poles that you asked for don't include E."),
+    ("poles 4; horses c p m; bolt m a m b", "Major is bolted twice."),
+    ("poles 4; horses c p m; bolt m a p a", "Major and Pip can't both be bolted to pole A."),
+    ("poles 4; horses c p m; p 2; p 2; p 2; p 2; p 2; p 2; p 2", "Type at most 6 wishes."),
+  )
+  var game = Game.new(2)
+  scene = game.play(["clover b"])
+  expect game.play(["make {parts}"]) == answer
+  expect game.play(["look"]) == scene
+  expect game.play(["next"]).starts_with("Puzzle 3 of 10")
+}
+
+test "typed wishes are listed in the order that they were typed, and judged" {
+  var game = Game.new(3)
+  opened = game.play([
+    "MAKE ve after fl; horses Sprout Rosie Vesper Flint Pip Major; count 3; Pip 1;bolt m a ; "
+      + "poles 4 2.",
+  ])
+  expect opened.contains("It has 1 winning arrangement.")
+  expect opened.ends_with("""
+    Wishes:
+      1. Little Sprout wants to leave right after Mother Rosie.
+      2. Vesper wants to leave at any time after Flint.
+      3. Pip wants to leave 1st.
+      4. Major, the leader, wants to leave last.
+    """)
+  expect game.play(["sprout x rosie w flint b vesper c pip d", "ride"])
+    .contains("First wish broken: 2. Vesper wants to leave at any time after Flint.")
+  expect game.play(["swap b c", "ride"]).ends_with("The horses are free!")
+}
+
+test "a made puzzle may have thousands of winners or many bare poles, and the score is kept" {
+  var game = Game.new(1)
+  _ = game.play(["pip a clover b major c", "ride"])
+  expect game.play(["make poles 8; horses ember flint kite tango vesper acorn sprout major"])
+    .contains("It has 5040 winning arrangements.")
+  expect game.play(["make poles 8 1; horses clover pip major; bolt major w"])
+    .contains("It has 28 winning arrangements.")
+  expect game.play(["clover g", "hint"]) == "Hint: so far so good. Put Pip on H."
+  expect game.play(["ride"]) == "Nobody gets left behind. Still to place: Pip"
+  expect game.play(["quit"]) == "The music winds down. You solved 1 of 10."
+}
+
+test "a puzzle whose horses are all bolted is won by riding it" {
+  var game = Game.new(1)
+  expect game.play(["make poles 3; count 1; horses c p m; bolt p a c b m c"])
+    .contains("It has 1 winning arrangement.")
+  expect game.play(["hint"]).ends_with("Type ride.")
+  expect game.play(["ride"]).ends_with("The horses are free!")
+}
+
+test "the make that help shows is accepted" {
+  example = help.lines().first_where(line => line.contains("make poles")) else panic("it has one")
+  expect Game.new(1).play([example]).starts_with("Your own puzzle")
 }

@@ -3,6 +3,7 @@ import ./board { Board, Outcome, Refusal }
 import ./hints { Hint }
 import ./horses { Count, Horse }
 import ./picture
+import ./recipe { Flaw, max_free_poles, max_wishes, min_horses }
 import ./ride { Leap }
 import ./wishes { Wish }
 
@@ -23,6 +24,10 @@ pub fn scene(board: Board) -> List<Text> {
   lines.push("Wishes:")
   for i, wish in board.puzzle.wishes { lines.push("  {i + 1}. {wish_text(wish)}") }
   lines
+}
+
+pub fn winners(count: Size) -> Text {
+  "It has {count} winning {if count == 1 { "arrangement" } else { "arrangements" }}."
 }
 
 fn opening(count: Count) -> Text {
@@ -146,6 +151,25 @@ pub fn refusal(reason: Refusal) -> List<Text> {
       "{pole.letter} could be {horse.title} or pole {pole.letter}. Type the horse's name.",
     ]
     :still_waiting(horses) => wrapped("Nobody gets left behind. Still to place:", titles(horses))
+  }
+}
+
+// The old puzzle stays in play, so these speak of the line and never of "this puzzle".
+pub fn flaw(reason: Flaw) -> Text {
+  match reason {
+    :no_outer_pole(pole) => "Inner pole {pole.letter} needs the outer pole on its spoke."
+    :listed_twice(horse) => "{horse.title} is listed twice."
+    :too_few_horses => "List at least {min_horses} horses."
+    :no_leader => "List Major among the horses."
+    :too_few_poles => "You listed more horses than poles."
+    :not_listed(horse) => "{horse.title} isn't one of the horses that you listed."
+    :missing_pole(pole) => "The poles that you asked for don't include {pole.letter}."
+    :bolted_twice(horse) => "{horse.title} is bolted twice."
+    :shared_pole(pole, first, second) =>
+      "{first.title} and {second.title} can't both be bolted to pole {pole.letter}."
+    :too_many_wishes => "Type at most {max_wishes} wishes."
+    :too_many_free_poles => "Bolt more horses: at most {max_free_poles} poles can be free."
+    :unwinnable => "No arrangement meets all those wishes."
   }
 }
 
