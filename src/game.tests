@@ -2,6 +2,7 @@ import random
 import ./model
 import ./poles { Seating }
 import ./puzzle { Puzzle }
+import ./samples
 
 // Returns the answer to the last of these lines.
 fn Game.play(edit self, lines: [Str]) -> Text {
@@ -179,12 +180,15 @@ test "pasted hints mend a wrong start" {
   expect game.play(["pip a major c", "Ride."]).contains("Every wish came true.")
 }
 
+fn Game.follow_hints(edit self) {
+  for _ in 0..@board.waiting().size { _ = @respond(advice(@play(["hint"]))) }
+}
+
 test "a player who only does what the hints say solves every puzzle" {
   var game = Game.new(1)
   for level in 1..=level_count {
     expect game.play(["puzzle {level}"]).starts_with("Puzzle {level} of 10")
-    for _ in 0..game.board.waiting().size { _ = game.respond(advice(game.play(["hint"]))) }
-
+    game.follow_hints()
     expect game.play(["ride"]).contains("Every wish came true.")
   }
 
@@ -438,4 +442,36 @@ test "a puzzle whose horses are all bolted is won by riding it" {
 test "the make that help shows is accepted" {
   example = help.lines().first_where(line => line.contains("make poles")) else panic("it has one")
   expect Game.new(1).play([example]).starts_with("Your own puzzle")
+}
+
+test "a make is refused, or opens and is won, as the model says" (level: Level, seed: u64) {
+  var rng = random.new(seed)
+  start = scattered(level, edit rng)
+  for _ in 0..6 {
+    recipe = samples.random_recipe(edit rng)
+    var game = copy start
+    answer = game.play([samples.make_line(recipe, edit rng)])
+    puzzle = model.described(recipe) else {
+      expect not answer.contains("\n")
+      expect not answer.starts_with("Bolt more") and not answer.starts_with("No arrangement")
+      expect game == start
+      continue
+    }
+
+    if puzzle.poles.count(pole => not puzzle.bolted.has(pole)) > 8 {
+      expect answer == "Bolt more horses: at most 8 poles can be free." and game == start
+      continue
+    }
+
+    count = model.winner_count(puzzle)
+    if count == 0 {
+      expect answer == "No arrangement meets all those wishes." and game == start
+      continue
+    }
+
+    expect answer.starts_with("Your own puzzle\nIt has {count} winning arrangement")
+    expect game.board.puzzle == puzzle and game.board.seating == puzzle.bolted
+    game.follow_hints()
+    expect game.play(["ride"]).ends_with("The horses are free!") and game.solved.is_empty()
+  }
 }

@@ -3,6 +3,7 @@
 import ./horses { Horse }
 import ./poles { Pole, Seating }
 import ./puzzle { Puzzle }
+import ./recipe { Recipe }
 import ./wishes { Wish }
 
 // Returns each horse as it leaps, after the horses that went by first.
@@ -123,4 +124,41 @@ pub fn named_by(puzzle: Puzzle, seating: Seating, word: Str) -> Horse? {
     (some(pole), some(_)) => if seating.get(pole) == horse { horse } else { none }
     (none, _) => horse
   }
+}
+
+// The puzzle that a make describes, or none if it's malformed.
+pub fn described(recipe: Recipe) -> Puzzle? {
+  outer = "abcdefgh"[..recipe.outer]
+  if not "aceg"[..recipe.inner].bytes.all(letter => outer.has(letter)) { return none }
+  poles = Pole.all.filter(pole => "{outer}{"wxyz"[..recipe.inner]}".contains(pole.name))
+  horses = recipe.horses
+  bolted = Map.of(recipe.bolts, ((horse, pole)) => (pole, horse))
+  named = bolted.values() + recipe.wishes.flat_map(wish => named_in(wish)) + [Horse.major]
+  is_sound = 3 <= horses.size <= poles.size
+    and Set.of(horses).size == horses.size
+    and Set.of(bolted.values()).size == recipe.bolts.size
+    and bolted.all((pole, _) => poles.has(pole))
+    and named.all(horse => horses.has(horse))
+    and recipe.wishes.size <= 6
+  if not is_sound { return none }
+  foals: List<Wish> = [
+    :follows(:pip, :clover),
+    :follows(:button, :dahlia),
+    :follows(:sprout, :rosie),
+    :follows(:acorn, :juniper),
+  ]
+  listed = foals.filter(wish => named_in(wish).all(horse => horses.has(horse)))
+  wishes = listed + recipe.wishes + [Wish.last(:major)]
+  Puzzle { poles, horses, bolted, opening: recipe.opening, wishes }
+}
+
+fn named_in(wish: Wish) -> List<Horse> {
+  match wish {
+    :follows(one, two) | :before(one, two) => [one, two]
+    :last(horse) | :on_turn(horse, _) => [horse]
+  }
+}
+
+pub fn winner_count(puzzle: Puzzle) -> Int {
+  arrangements(puzzle).count(seating => wins(puzzle, seating))
 }

@@ -3,6 +3,7 @@ import random
 import ./horses { Horse }
 import ./poles { Pole, Seating }
 import ./puzzle { Puzzle }
+import ./recipe { Recipe }
 import ./wishes { Wish }
 
 // Five horses on five or six poles of either ring, with up to two bolted and up to three wishes.
@@ -23,4 +24,52 @@ pub fn random_puzzle(seed: u64) -> Puzzle {
   }
 
   Puzzle { title: "", story: "", poles, horses, bolted, opening: rng.below(10), wishes }
+}
+
+// One of the items, or now and then one of the strays.
+fn usually<T: Copy>(items: [T], strays: [T], edit rng: random.Rng) -> T {
+  rng.choice(if rng.below(12) == 0 { strays } else { items }) else panic("there's a choice")
+}
+
+// Up to five horses. About half of these are malformed, each in its own way.
+pub fn random_recipe(edit rng: random.Rng) -> Recipe {
+  var horses = rng.sample(Horse.all.filter(horse => horse != :major), rng.between(1, 4))
+  horses.push(usually([Horse.major], Horse.all, edit rng))
+  rng.shuffle(edit horses)
+  var recipe = Recipe { outer: rng.between(3, 7), inner: rng.below(4), horses }
+  recipe.opening = rng.below(10)
+  poles = recipe.poles()
+  for horse in rng.sample(horses, rng.below(4)) {
+    recipe.bolts.push((usually([horse], Horse.all, edit rng), usually(poles, Pole.all, edit rng)))
+  }
+
+  for _ in 0..usually([0, 1, 2], [6, 7], edit rng) {
+    (one, two) = (usually(horses, Horse.all, edit rng), usually(horses, Horse.all, edit rng))
+    recipe.wishes.push(
+      if rng.chance(0.5) { :before(one, two) } else { :on_turn(one, rng.between(1, 5)) }
+    )
+  }
+
+  recipe
+}
+
+// The line that a player would type, with the parts in any order that keeps the wishes in theirs.
+pub fn make_line(recipe: Recipe, edit rng: random.Rng) -> Text {
+  var parts = recipe.wishes.map(wish => match wish {
+    :before(earlier, later) => "{later.name} after {earlier.name}"
+    :on_turn(horse, turn) => "{horse.name} {turn}"
+    else => panic("that wish can't be typed")
+  })
+
+  var others: List<Text> = [
+    "poles {recipe.outer} {recipe.inner}",
+    "count {recipe.opening}",
+    "horses {recipe.horses.map(horse => horse.name[..rng.between(1, 3)]).join(" ")}",
+  ]
+  if not recipe.bolts.is_empty() {
+    others.push("bolt {recipe.bolts.map(bolt => "{bolt.0.name} {bolt.1.name}").join(" ")}")
+  }
+
+  for part in others { parts.insert(rng.between(0, parts.size), part) }
+  "make {parts.join("; ")}"
 }
