@@ -1,0 +1,83 @@
+// Deals puzzles, by drawing recipes at random until one has exactly one winning arrangement.
+//
+// Players share deals by their numbers, and any change to what's drawn here changes them all. Of
+// the generator's calls, `below` and `sample` give the same results in later releases of Stet.
+import random { Rng }
+import ./horses { Count, Horse }
+import ./poles { Seating }
+import ./puzzle { Puzzle }
+import ./recipe { Recipe }
+import ./wishes { Wish }
+
+pub const min_size = 5
+pub const max_size = 12
+pub const last_number = 999
+
+const two_ring_size = 8  // From this many horses up, a deal has inner poles and both tricks.
+const max_added_wishes = 2
+
+pub type DealSize = Int where min_size <= it <= max_size
+pub type DealNumber = Int where 1 <= it <= last_number
+pub data Deal { size: DealSize, number: DealNumber }
+
+pub fn Deal.next(self) -> Deal? { Deal { size: @size, number: try DealNumber.of(@number + 1) } }
+
+pub fn Deal.puzzle(self) -> Puzzle { @draw().1 }
+
+// Chance alone would repeat a small puzzle now and then. So the number's last two digits fix the
+// opening count and one of ten groups of casts, and no two deals in a hundred share both.
+fn Deal.draw(self) -> (Recipe, Puzzle) {
+  opening = (@number + @number / 10) % 10
+  var rng = random.stream(@size, @number)
+  loop {
+    recipe = draft(@size, opening, edit rng)
+    if recipe.horses.sum(horse => Int(horse)) % 10 != @number % 10 { continue }
+    if is_varied(recipe) and narrowed(recipe, edit rng) is some(dealt) { return dealt }
+  }
+}
+
+// A recipe with no wishes of its own yet. It may have a spare pole, and bolts from a third to a
+// half of its horses, much as the ten puzzles do.
+fn draft(size: DealSize, opening: Count, edit rng: Rng) -> Recipe {
+  has_two_rings = size >= two_ring_size
+  pole_count = min(size + Int(rng.below(3) == 0), max_size)
+  inner = if has_two_rings { between(max(pole_count - 8, 2), 4, edit rng) } else { 0 }
+  others = Horse.all.filter(horse => horse != :major and (has_two_rings or horse.trick != :jumps))
+  horses = rng.sample(others, size - 1) + [Horse.major]
+  var recipe = Recipe { outer: pole_count - inner, inner, horses, opening }
+
+  bolt_count = between(size / 3, size / 2, edit rng)
+  poles = rng.sample(recipe.poles(), bolt_count)
+  for at, horse in rng.sample(horses, bolt_count) { recipe.bolts.push((horse, poles[at])) }
+  recipe
+}
+
+fn between(low: Int, high: Int, edit rng: Rng) -> Int { low + rng.below(high - low + 1) }
+
+fn is_varied(recipe: Recipe) -> Bool {
+  has_tricks = recipe.horses.any(horse => horse.trick == :jumps)
+    and recipe.horses.any(horse => horse.trick == :reverses)
+  not recipe.foal_wishes().is_empty() and (has_tricks or recipe.horses.size < two_ring_size)
+}
+
+// Adds wishes until just one arrangement wins. Returns none if the few that it may add don't do it.
+fn narrowed(take recipe: Recipe, edit rng: Rng) -> (Recipe, Puzzle)? {
+  loop {
+    (puzzle, winners) = recipe.make() catch _ { return none }
+    if winners.size == 1 { return (recipe, puzzle) }
+    if recipe.wishes.size >= max_added_wishes { return none }
+    pair = rng.sample(winners, 2)
+    recipe.wishes.push(try wish_for(pair[0], pair[1], edit rng))
+  }
+}
+
+// A wish that one winner meets and its rival doesn't, unless their horses leave in the same order.
+fn wish_for(winner: Seating, rival: Seating, edit rng: Rng) -> Wish? {
+  rival_order = rival.values()
+  for at, horse in winner.values() {
+    if horse == rival_order[at] { continue }
+    return if rng.below(2) == 0 { :on_turn(horse, at + 1) } else { :before(horse, rival_order[at]) }
+  }
+
+  none
+}
