@@ -1,5 +1,6 @@
 // Reads one line from the player.
 import printf
+import ./dealer { Deal, DealNumber, DealSize, last_number, max_size, min_size }
 import ./horses { Count, Horse, Letter }
 import ./levels { Level, level_count }
 import ./naming { Name }
@@ -18,6 +19,7 @@ pub type Command =
   | list_puzzles
   | open(Level)
   | make(Recipe)
+  | deal(Deal)
   | next
   | help
   | quit
@@ -44,6 +46,7 @@ pub fn parse(typed: Str) -> Command {
     ["puzzles"] | ["puzzle"] => :list_puzzles
     ["puzzle", number] => :open(parse_level(number))
     ["make", ..] => :make(parse_recipe(plain.trim().trim_prefix("make")))
+    ["deal", ..] => :deal(parse_deal(words[1..]))
     ["next"] => :next
     ["help"] | ["rules"] | ["?"] => :help
     ["quit"] | ["exit"] | ["q"] => :quit
@@ -132,6 +135,17 @@ fn parse_pole_counts(words: [Str]) -> (OuterCount, InnerCount) {
   }
 
   fail Misread { message: "Give 3 to 8 outer poles, and up to 4 inner ones, as in: poles 6 3" }
+}
+
+fn parse_deal(words: [Str]) -> Deal {
+  if number_pair(words, second: 1) is some((first, second))
+      and DealSize.of(first) is some(size)
+      and DealNumber.of(second) is some(number) {
+    return Deal { size, number }
+  }
+
+  horses = "{min_size} to {max_size} horses"
+  fail Misread { message: "Deal {horses}, with a number from 1 to {last_number}, as in: deal 7 41" }
 }
 
 // Reads two numbers, of which the second may be left out.

@@ -13,6 +13,8 @@ test parse {
   "help"                    => :help
   "RIDE"                    => :ride
   "puzzle 10"               => :open(10)
+  "deal 7"                  => :deal(Deal { size: 7, number: 1 })
+  "Deal 12 999."            => :deal(Deal { size: 12, number: 999 })
   "Ride."                   => :ride
   " puzzle 4 . "            => :open(4)
   "."                       => :look

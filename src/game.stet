@@ -1,6 +1,7 @@
 // One sitting at the game. It takes the player's commands, and returns the lines to print.
 import ./board { Board, Refusal }
 import ./commands { Command }
+import ./dealer { Deal }
 import ./hints
 import ./horses { Horse }
 import ./levels { Level, level_count }
@@ -41,6 +42,8 @@ const help = """
     look              see the carousel again (so does an empty line)
     next, puzzle 4    leave this puzzle for another
     puzzles           list the puzzles
+    deal 7 41         play deal 41 with 7 horses, which is the same for everyone
+                      (5 to 12 horses, deals 1 to 999; deal 7 means deal 7 1)
     make ...          play a puzzle of your own, as below
     help, quit
   MAKING A PUZZLE
@@ -58,7 +61,7 @@ const help = """
   """
 
 // Where the puzzle in play came from.
-type Origin = level(Level) | made(winner_count: Size)
+type Origin = level(Level) | made(winner_count: Size) | dealt(Deal)
 
 pub type Game {
   origin: Origin,
@@ -89,6 +92,7 @@ fn Game.introduction(self) -> List<Text> {
   heading: List<Text> = match @origin {
     :level(level) => ["Puzzle {level} of {level_count}: {@board.puzzle.title}", @board.puzzle.story]
     :made(winner_count) => ["Your own puzzle", telling.winners(winner_count)]
+    :dealt(deal) => ["Deal {deal.number} with {deal.size} horses", telling.winners(1)]
   }
 
   heading + [""] + telling.scene(@board)
@@ -217,6 +221,7 @@ fn Game.obey(edit self, command: Command) -> List<Text> {
     :list_puzzles => return @puzzle_list()
     :open(level) => return @open(level)
     :make(recipe) => return @make(recipe)
+    :deal(deal) => return @deal(deal)
     :next => return @next()
     :help => return [help]
     :quit => return @quit()
@@ -294,7 +299,8 @@ fn Game.ride(edit self) -> List<Text> {
       @solved.add(level)
       story + [@way_onward(level)]
     }
-    :made(_) => story
+    :dealt(deal) if deal.next() is not none => story + ["Type next for another."]
+    :dealt(_) | :made(_) => story
   }
 }
 
@@ -318,7 +324,8 @@ fn Game.puzzle_list(self) -> List<Text> {
     lines.push("{label}. {puzzle.title} ({puzzle.horses.size} horses{mark})")
   }
 
-  lines + ["To play one, type its number after puzzle, as in: puzzle 4"]
+  lines
+    + ["To play one, type its number after puzzle, as in: puzzle 4", "For a new one, try: deal 7"]
 }
 
 fn Game.open(edit self, level: Level) -> List<Text> {
@@ -332,8 +339,14 @@ fn Game.make(edit self, recipe: Recipe) -> List<Text> {
   @introduction()
 }
 
+fn Game.deal(edit self, deal: Deal) -> List<Text> {
+  self = Game { origin: :dealt(deal), board: Board.new(deal.puzzle()), solved: @solved }
+  @introduction()
+}
+
 fn Game.next(edit self) -> List<Text> {
   if @origin is :level(level) and Level.of(level + 1) is some(next) { return @open(next) }
+  if @origin is :dealt(deal) and deal.next() is some(next) { return @deal(next) }
   ["This is the last puzzle."]
 }
 

@@ -475,3 +475,55 @@ test "a make is refused, or opens and is won, as the model says" (level: Level, 
     expect game.play(["ride"]).ends_with("The horses are free!") and game.solved.is_empty()
   }
 }
+
+test "a deal with missing or wrong numbers leaves the puzzle in play" {
+  var game = Game.new(1)
+  scene = game.play(["pip c"])
+  numbers = each("", "4", "13 1", "7 0", "7 1000", "seven", "7 41 2", "7 99999999999999999999")
+  expect game.play(["deal {numbers}"])
+    == "Deal 5 to 12 horses, with a number from 1 to 999, as in: deal 7 41"
+  expect game.play(["look"]) == scene
+}
+
+test "a deal opens bare, is won by its hints, and leads to the next" (deal: Deal) {
+  (size, number) = (deal.size, deal.number)
+  var game = Game.new(1)
+  expect game.play(["deal {size} {number}"])
+    .starts_with("Deal {number} with {size} horses\nIt has 1 winning arrangement.\n\n ")
+  expect game.board.puzzle == deal.puzzle() and game.board.seating == game.board.puzzle.bolted
+  game.follow_hints()
+  ending = if number < 999 { "\nType next for another." } else { "" }
+  expect game.play(["ride"]).ends_with("\nEvery wish came true. The horses are free!{ending}")
+  expect game.solved.is_empty()
+  expect game.play(["next"])
+    == if number < 999 {
+      Game.new(1).play(["deal {size} {number + 1}"])
+    } else {
+      "This is the last puzzle."
+    }
+}
+
+test "deal 999 is the last, and stays in play" {
+  var game = Game.new(1)
+  expect game.play(["deal 5 998", "next"]).starts_with("Deal 999 with 5 horses\n")
+  game.follow_hints()
+  expect game.play(["next"]) == "This is the last puzzle."
+  expect game.play(["ride"]).ends_with("The horses are free!")
+}
+
+test "a deal is the same whatever was played before" (level: Level, orders: List<Command>) {
+  var game = Game.new(level)
+  for command in orders { _ = game.answer(command) }
+  expect game.play(["deal 7 41"]) == Game.new(1).play(["deal 7 41"])
+  game.follow_hints()
+  expect game.play(["deal 7 41"]) == Game.new(1).play(["deal 7 41"])
+}
+
+test "from a deal, the list marks no puzzle, and any of the ten opens afresh" {
+  var game = Game.new(1)
+  list = game.play(["c b p a m c", "ride", "deal 7", "puzzles"])
+  expect list.starts_with("   1. The Open Gate (3 horses, solved)\n") and list.count(">") == 0
+  expect list.ends_with("as in: puzzle 4\nFor a new one, try: deal 7")
+  expect game.play(["puzzle 1"]) == Game.new(1).play(["puzzle 1"])
+  expect game.play(["puzzles"]) == " >{list[2..]}"
+}
