@@ -1,3 +1,4 @@
+import ./commands
 import ./model
 
 // All that the rules ask of one deal, apart from how many arrangements win.
@@ -43,3 +44,20 @@ test "each size's first 100 deals all differ" {
 
 expect Deal { size: 7, number: 998 }.next() == Deal { size: 7, number: 999 }
 expect Deal { size: 7, number: 999 }.next() is none
+
+fn made(line: Str) -> Puzzle {
+  :make(recipe) = commands.parse(line) else panic("it's a make")
+  recipe.make().0
+}
+
+// Players share deals by their numbers, so these mustn't change from one build to the next.
+test "deals stay as they were first dealt" {
+  expect essence(Deal { size: 7, number: 41 }.puzzle()) == essence(made("""
+    make poles 7; count 5; horses sprout pip flint ember dahlia button major;
+    bolt dahlia b button c major g
+    """))
+  expect essence(Deal { size: 12, number: 999 }.puzzle()) == essence(made("""
+    make poles 8 4; count 8; horses a t s r j v k f m b e c; bolt f b m c b w e f c e;
+    juniper 2; rosie after vesper
+    """))
+}
