@@ -62,3 +62,10 @@ pub spec fn Puzzle.is_won_by(self, seating: Seating) -> Bool {
   @is_arranged(seating)
     and every wish in @wishes { is_met(wish, order_of(counted_out(seating, @opening))) }
 }
+
+// Two seatings are the same if they have the same horses on the same poles.
+pub spec fn all_differ(seatings: [Seating]) -> Bool {
+  every j in 0..seatings.size {
+    every i in 0..j { seatings[i] != seatings[j] }
+  }
+}

@@ -4,7 +4,7 @@ part proofs/solver
 
 import ./horses { Horse }
 import ./poles { Pole, Seating }
-import ./puzzle { Puzzle, keeps }
+import ./puzzle { Puzzle, all_differ, keeps }
 import ./ride { Gate, counted_out, horse_on, order_of }
 import ./wishes { has_no_repeats, is_broken_at, is_met }
 
@@ -31,6 +31,9 @@ pub fn solutions(puzzle: Puzzle) -> List<Seating> {
     if puzzle.is_won_by(seating) { result.has(seating) }
   }
 
+  // None is found twice, so the list's size is how many there are.
+  claim all_differ(result)
+
   loose = puzzle.horses.filter(horse => not puzzle.bolted.values().has(horse))
   free = puzzle.poles.filter(pole => not puzzle.bolted.has(pole))
   gate = Gate { count: puzzle.opening }
@@ -47,8 +50,14 @@ pub fn solutions(puzzle: Puzzle) -> List<Seating> {
       }
     }
 
+    invariant all_differ(found)
+    invariant every seating in found {
+      any earlier in 0..at { uses_just(seating, choices[earlier], free) }
+    }
+
     start = Attempt { gate, occupied: puzzle.bolted.keys() + used, loose: copy loose }
     proof starts_on_course(puzzle, start, free, used)
+    proof starts_afresh(puzzle, start, free, choices, at, found)
     finish(puzzle, start, edit found)
   }
 
@@ -68,6 +77,8 @@ fn selections(poles: [Pole], size: Size) -> List<List<Pole>> {
     }
   }
 
+  claim are_different_sets(result)
+
   if size == 0 { return [[]] }
   first = poles.first() else return []
   selections(poles[1..], size - 1).map(rest => [first] + rest) + selections(poles[1..], size)
@@ -77,7 +88,9 @@ fn selections(poles: [Pole], size: Size) -> List<List<Pole>> {
 fn finish(puzzle: Puzzle, attempt: Attempt, edit found: List<Seating>) {
   proved require attempt.is_on_course(puzzle)
   proved require every seating in found { is_solution(puzzle, seating) }
+  proved require all_differ(found), every seating in found { not attempt.leads_to(seating) }
   claim terminates
+  claim all_differ(found) and attempt.has_added(old found, found)
   claim every seating in found { is_solution(puzzle, seating) }
   claim every seating: Seating {
     if (old found).has(seating) or attempt.can_win_as(puzzle, seating) { found.has(seating) }
@@ -87,6 +100,7 @@ fn finish(puzzle: Puzzle, attempt: Attempt, edit found: List<Seating>) {
 
   if attempt.occupied.is_empty() {
     proof finished_attempt_wins(puzzle, attempt)
+    proof finished_attempt_is_new(attempt, found)
     found.push(attempt.seating)
     return
   }
@@ -101,6 +115,7 @@ fn finish(puzzle: Puzzle, attempt: Attempt, edit found: List<Seating>) {
   gone = attempt.seating.values()
   is_last = attempt.occupied.size == 1
   proof winners_are_tried(puzzle, attempt, pole)
+  prove candidates.all_distinct(horse => horse)
   for at, horse in candidates {
     invariant every seating: Seating {
       if (old found).has(seating)
@@ -108,6 +123,11 @@ fn finish(puzzle: Puzzle, attempt: Attempt, edit found: List<Seating>) {
             and candidates[..at].has(horse_on(seating, pole))) {
         found.has(seating)
       }
+    }
+
+    invariant all_differ(found) and attempt.has_added(old found, found)
+    invariant every i in (old found).size..found.size {
+      candidates[..at].has(horse_on(found[i], pole))
     }
 
     if puzzle.wishes.any(wish => wish.is_broken_by(gone, horse, is_last)) { continue }

@@ -381,3 +381,55 @@ proof fn leaves_once(puzzle: Puzzle, seating: Seating) {
   prove every leap in leaps { seating.get(leap.pole) == leap.horse }
   prove leaps.all_distinct(leap => leap.horse)
 }
+
+// Whether the later list is the earlier one, followed by seatings that this attempt leads to.
+spec fn Attempt.has_added(self, before: [Seating], after: [Seating]) -> Bool {
+  before.size <= after.size
+    and (every i in 0..before.size { identical(after[i], before[i]) })
+    and every i in before.size..after.size { @leads_to(after[i]) }
+}
+
+spec fn is_same_set(one: [Pole], two: [Pole]) -> Bool {
+  every pole: Pole { one.has(pole) == two.has(pole) }
+}
+
+spec fn are_different_sets(choices: [List<Pole>]) -> Bool {
+  every j in 0..choices.size {
+    every i in 0..j { not is_same_set(choices[i], choices[j]) }
+  }
+}
+
+// Whether, of the free poles, the seating has horses on just these.
+spec fn uses_just(seating: Seating, used: [Pole], free: [Pole]) -> Bool {
+  every pole: Pole { used.has(pole) == (free.has(pole) and seating.has(pole)) }
+}
+
+// A new choice of poles leads to none of the seatings that the earlier choices did.
+proof fn starts_afresh(
+  puzzle: Puzzle,
+  start: Attempt,
+  free: [Pole],
+  choices: [List<Pole>],
+  at: Size,
+  found: [Seating],
+) {
+  require at < choices.size, are_different_sets(choices)
+  require start.seating.is_empty(), start.occupied == puzzle.bolted.keys() + choices[at]
+  require every pole in free { not puzzle.bolted.has(pole) }
+  require every pole in choices[at] { free.has(pole) }
+  require every seating in found {
+    any earlier in 0..at { uses_just(seating, choices[earlier], free) }
+  }
+
+  claim every seating: Seating {
+    if start.leads_to(seating) { uses_just(seating, choices[at], free) }
+  }
+
+  claim every seating in found { not start.leads_to(seating) }
+}
+
+proof fn finished_attempt_is_new(attempt: Attempt, found: [Seating]) {
+  require attempt.occupied.is_empty(), every seating in found { not attempt.leads_to(seating) }
+  claim attempt.leads_to(attempt.seating)
+  claim every seating in found { seating != attempt.seating }
+}
