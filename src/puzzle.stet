@@ -69,3 +69,17 @@ pub spec fn all_differ(seatings: [Seating]) -> Bool {
     every i in 0..j { seatings[i] != seatings[j] }
   }
 }
+
+// Whether the list has each winning arrangement once, and nothing else.
+pub spec fn Puzzle.is_won_by_just(self, winners: [Seating]) -> Bool {
+  all_differ(winners)
+    and (every seating in winners { @is_won_by(seating) })
+    and every seating: Seating {
+      if @is_won_by(seating) { winners.has(seating) }
+    }
+}
+
+pub spec fn Puzzle.has_winner_count(self, count: Int) -> Bool {
+  opaque
+  any winners: List<Seating> { @is_won_by_just(winners) and winners.size == count }
+}
