@@ -22,11 +22,41 @@ pub data Deal { size: DealSize, number: DealNumber }
 
 pub fn Deal.next(self) -> Deal? { Deal { size: @size, number: try DealNumber.of(@number + 1) } }
 
-pub fn Deal.puzzle(self) -> Puzzle { @draw().1 }
+// It uses no port, so nothing but the two numbers can affect it.
+pub fn Deal.puzzle(self) -> Puzzle uses nothing {
+  claim result.has_winner_count(1)
+  claim result.horses.size == @size and 2 * result.bolted.size <= @size
+  claim any wish in result.wishes { wish is :follows(_, _) }
+  claim if @size >= 8 {
+    result.poles.has(:w)
+      and (any horse in result.horses { horse.trick == :jumps })
+      and any horse in result.horses { horse.trick == :reverses }
+  }
+
+  // Make would accept it, with at most two wishes typed.
+  claim any recipe: Recipe { is_dealt_from(result, recipe) }
+
+  @draw().1
+}
+
+spec fn is_dealt_from(puzzle: Puzzle, recipe: Recipe) -> Bool {
+  recipe.is_well_formed()
+    and recipe.free_pole_count() <= 8
+    and recipe.describes(puzzle)
+    and recipe.wishes.size <= 2
+    and every wish in recipe.wishes { wish is :on_turn(_, _) | :before(_, _) }
+}
+
+spec fn has_size(recipe: Recipe, size: Int) -> Bool {
+  recipe.horses.size == size and 2 * recipe.bolts.size <= size and (size < 8 or recipe.inner > 0)
+}
 
 // Chance alone would repeat a small puzzle now and then. So the number's last two digits fix the
 // opening count and one of ten groups of casts, and no two deals in a hundred share both.
 fn Deal.draw(self) -> (Recipe, Puzzle) {
+  claim is_dealt_from(result.1, result.0) and result.1.has_winner_count(1)
+  claim has_size(result.0, @size) and is_varied(result.0)
+
   opening = (@number + @number / 10) % 10
   var rng = random.stream(@size, @number)
   loop {
@@ -39,20 +69,27 @@ fn Deal.draw(self) -> (Recipe, Puzzle) {
 // A recipe with no wishes of its own yet. It may have a spare pole, and bolts from a third to a
 // half of its horses, much as the ten puzzles do.
 fn draft(size: DealSize, opening: Count, edit rng: Rng) -> Recipe {
+  claim has_size(result, size) and result.wishes.is_empty()
+
   has_two_rings = size >= two_ring_size
   pole_count = min(size + Int(rng.below(3) == 0), max_size)
   inner = if has_two_rings { between(max(pole_count - 8, 2), 4, edit rng) } else { 0 }
   others = Horse.all.filter(horse => horse != :major and (has_two_rings or horse.trick != :jumps))
+  prove others.size >= size - 1
   horses = rng.sample(others, size - 1) + [Horse.major]
-  var recipe = Recipe { outer: pole_count - inner, inner, horses, opening }
+  bare = Recipe { outer: pole_count - inner, inner, horses, opening }
 
   bolt_count = between(size / 3, size / 2, edit rng)
-  poles = rng.sample(recipe.poles(), bolt_count)
-  for at, horse in rng.sample(horses, bolt_count) { recipe.bolts.push((horse, poles[at])) }
-  recipe
+  poles = rng.sample(bare.poles(), bolt_count)
+  bolted = rng.sample(horses, bolt_count)
+  Recipe { ..bare, bolts: List.filled_by(bolt_count, at => (bolted[at], poles[at])) }
 }
 
-fn between(low: Int, high: Int, edit rng: Rng) -> Int { low + rng.below(high - low + 1) }
+fn between(low: Int, high: Int, edit rng: Rng) -> Int {
+  claim low <= result <= high
+
+  low + rng.below(high - low + 1)
+}
 
 fn is_varied(recipe: Recipe) -> Bool {
   has_tricks = recipe.horses.any(horse => horse.trick == :jumps)
@@ -62,6 +99,13 @@ fn is_varied(recipe: Recipe) -> Bool {
 
 // Adds wishes until just one arrangement wins. Returns none if the few that it may add don't do it.
 fn narrowed(take recipe: Recipe, edit rng: Rng) -> (Recipe, Puzzle)? {
+  proved require recipe.wishes.is_empty()
+  claim if result is some((last, puzzle)) {
+    last == Recipe { ..old recipe, wishes: last.wishes }
+      and is_dealt_from(puzzle, last)
+      and puzzle.has_winner_count(1)
+  }
+
   loop {
     (puzzle, winners) = recipe.make() catch _ { return none }
     if winners.size == 1 { return (recipe, puzzle) }

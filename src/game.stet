@@ -71,6 +71,11 @@ pub type Game {
 }
   // The puzzle that a win is counted for is the one on the board.
   claim if @origin is :level(level) { identical(@board.puzzle, levels.puzzle_at(level)) }
+  // A made or dealt puzzle can be solved, in exactly as many ways as it says.
+  claim if @origin is :made(count) { count >= 1 and @board.puzzle.has_winner_count(count) }
+  claim if @origin is :dealt(_) { @board.puzzle.has_winner_count(1) }
+  // A deal doesn't depend on what was played before.
+  claim if @origin is :dealt(deal) { identical(@board.puzzle, deal.puzzle()) }
 
 pub fn Game.new(level: Level) -> Game {
   claim result.origin == :level(level) and result.solved.is_empty()
@@ -191,6 +196,7 @@ fn Game.obey(edit self, command: Command) -> List<Text> {
   // A command that's refused changes nothing, even if it names several horses.
   claim if fails { identical(self, old self) }
   claim if fails Refusal(reason) { is_true_of(reason, @board) }
+  claim if fails Flaw(flaw) { command is :make(recipe) and recipe.has_flaw(flaw) }
   claim if fails :same_pole(pole, first, second) {
     command is :put(seats) and seats.has((first, pole)) and seats.has((second, pole))
   }
@@ -202,6 +208,17 @@ fn Game.obey(edit self, command: Command) -> List<Text> {
   claim if succeeds and command is :lift(names) { has_lifted_named(names, old @board, @board) }
   claim if succeeds and command is :swap(first, second) {
     has_swapped(first, second, old @board, @board)
+  }
+
+  // A make or a deal opens the puzzle that was asked for, with only its bolted horses placed.
+  claim if succeeds and command is :make(recipe) {
+    @origin is :made(_)
+      and recipe.describes(@board.puzzle)
+      and @board.seating == @board.puzzle.bolted
+  }
+
+  claim if command is :deal(deal) {
+    succeeds and @origin == :dealt(deal) and @board.seating == @board.puzzle.bolted
   }
 
   // Only a move or a change of puzzle touches the board. A ride or a hint doesn't.
