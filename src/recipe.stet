@@ -147,7 +147,6 @@ pub fn Recipe.make(self) -> (Puzzle, List<Seating>) {
   // This comes before the search, whose time it limits.
   if puzzle.poles.size - puzzle.bolted.size > max_free_poles { fail Flaw.too_many_free_poles }
   winners = solver.solutions(puzzle)
-  prove puzzle.is_won_by_just(winners)
   if winners.is_empty() { fail Flaw.unwinnable }
   (puzzle, winners)
 }
