@@ -107,6 +107,9 @@ pub fn Game.respond(edit self, line: Str) -> List<Text> {
   // A winning ride marks its puzzle solved. Nothing else marks one, and nothing unmarks one.
   claim @is_scored_from(old self, commands.parse(line) returns :ride)
 
+  // A line that can't be read, such as a deal with wrong numbers, changes nothing.
+  claim if commands.parse(line) fails _ { identical(self, old self) }
+
   command = commands.parse(line) catch e { return [e.message] }
   @answer(command)
 }
