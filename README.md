@@ -3,7 +3,8 @@
 A counting-out puzzle for the terminal. Wooden horses escape one at a time as they pass the gate,
 and each one's number says how many go by before the next leaps. Some reverse the ride, and some
 take the count to the other ring. Put them on poles so that every foal follows its mother and the
-leader leaves last. There are ten puzzles, from three horses to twelve.
+leader leaves last. There are ten puzzles, from three horses to twelve, and the game can deal you
+more, or play one that you make.
 
     stet release    # builds out/main
     out/main        # starts at the first puzzle
@@ -29,6 +30,31 @@ horses on A and B. If a horse in the puzzle has that initial, and isn't on that 
 won't guess: `B could be Button or pole B. Type the horse's name.` A letter that isn't one of the
 puzzle's poles is an initial, and two or more letters of a name always mean the horse.
 
+## Dealing a puzzle
+`deal 7 41` opens the 41st puzzle with seven horses, and `deal 7` means `deal 7 1`. There are 999
+deals for each size from 5 to 12 horses, and `next` opens the following one. A deal is the same for
+everyone, so you can share it by its numbers. Each has exactly one winning arrangement.
+
+## Making a puzzle
+One line describes a puzzle. This one plays as puzzle 8 does:
+
+    make poles 6 3; count 2; horses dahlia button rosie sprout juniper acorn kite major; bolt major e sprout f acorn x; kite after dahlia
+
+Semicolons separate the parts, in any order, and names are read as in a put. Only `poles` and
+`horses` are needed.
+
+| Part | What it gives |
+|-|-|
+| `poles 6 3` | 3 to 8 outer poles from A, then any inner poles from W. W, X, Y and Z need A, C, E and G. |
+| `horses clover pip major` | Three or more horses, including Major, in their order under "To place". `help` lists them all. |
+| `count 2` | The opening count, from 0 to 9. It's 0 if it's left out. |
+| `bolt major e sprout f` | Listed horses, and the poles that they're bolted to. At most 8 poles can be left free. |
+| `kite after dahlia`, `juniper 4` | Up to six wishes, to leave at any time after another horse, or in a given place. |
+
+Each listed foal also wishes to follow its mother, if she's listed, and Major to leave last. The
+game says how many arrangements win, and refuses the puzzle if none does. Winning a made or dealt
+puzzle doesn't count toward the ten.
+
 ## What's proved
 These hold for any puzzle, and not just for the ten. They don't cover reading what you type, or
 putting the answer into words.
@@ -42,16 +68,26 @@ putting the answer into words.
   wish that's picked out really isn't met, and the leap that's blamed is the one that put it out of
   reach. Until that leap, each wish, taken alone, could still have been met by some order of leaving,
   if it ever could.
-- **The score.** A puzzle is marked solved by a winning ride of it, and by nothing else.
+- **The score.** A puzzle is marked solved by a winning ride of it, and by nothing else. So a made
+  or dealt puzzle never marks one of the ten.
 - **The moves.** Putting one horse on a pole, taking one off, swapping two and clearing the board
   are accepted exactly when they're legal, and move just the horses that they should. No horse is on
   two poles, and a bolted horse never moves. A put, a take or a swap that's accepted moves all
   the horses that it names, and no others.
 - **Lone letters.** A take or a swap never moves a horse on a letter that could mean a different
   horse or pole of the puzzle. A letter that leaves no doubt is read as its horse, if that can move.
-- **Refusals.** A refused move or ride changes nothing, and its reason is true of the board that you
-  see, or of the line that you typed.
-- **The solver** finds every winning arrangement, and nothing else.
+- **Refusals.** A refused line changes nothing. Once a move, a ride or a make has been read, any
+  reason for refusing it is true of the board that you see, or of the line that you typed.
+- **The solver** finds every winning arrangement once, and nothing else.
+- **A made puzzle** that opens has the poles, horses, count, bolts and wishes that you gave, with
+  only its bolted horses placed. It can be solved, in exactly as many ways as were counted. A make
+  that's been read opens exactly when it keeps the rules, leaves at most eight poles free and can be
+  solved. A broken rule is reported before too many free poles, and that before having no solution.
+- **A deal** depends only on its two numbers, and opens with only its bolted horses placed. It keeps
+  the rules of a make, and has the number of horses that you asked for, exactly one winning
+  arrangement, a foal's wish, at most half its horses bolted and at most two wishes of the typed
+  kinds. From eight horses up, it has inner poles, a horse that jumps and one that reverses. The
+  dealer draws puzzles until one passes, and that it ever stops is only tested.
 - **The hints,** if the puzzle can be solved. A hint asks you to take a horse off only if no winning
   arrangement keeps all the placed horses. That horse is placed and isn't bolted, and the number
   that have to move is the fewest possible. A hint to place a horse is a legal move toward a win
@@ -75,10 +111,16 @@ src/wishes.stet. They're about calls that return, so they don't rule out a panic
   and so is every letter, on random boards.
 - Which true reason a refused letter gets, and that it's the leftmost letter's.
 - That typing a hint's sentence makes its move, for each loose horse and free pole of each puzzle.
+- Reading a make or a deal, and which foals get a wish. Random makes, sound or not, are compared with
+  the model, and so are the winners of random deals.
+- That all 7,992 deals open, and are the same when they're played in the opposite order. That each
+  size's first 100 all differ.
+- That answers come within a second. A make and a hint are timed on puzzles with eight free poles
+  and up to 40,320 winners, and the deals are timed together.
 - That `next` and `puzzle` open the right puzzle, and that the hint is for the board in play.
 - All that's printed, including the picture, the told escape and the words of a hint.
 - That odd or damaged input doesn't make the game panic.
 
 ## What's checked as it runs
 - A puzzle lists no horse or pole twice, its bolted horses are its own, and so is each wish's owner.
-- A hint needs a solution, so asking for one in a puzzle that had none would panic.
+- A hint needs a solution, so asking for one would panic if one of the ten puzzles had none.
