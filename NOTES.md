@@ -1,8 +1,7 @@
 # Notes
 
 ## Open questions about the spec
-- **Does a stray semicolon break the form of a `make`?** Here it doesn't: an empty part is skipped, so a line may end with `;`.
-- **Is a wish that could never be met, such as `pip 9` among five horses or `pip after pip`, a broken form?** Here it isn't, so it gets `No arrangement meets all those wishes.` But `pip 0` is, since places start at 1.
+- **What if no arrangement wins with the count that `count` asks for?** The ticket doesn't say, and every puzzle has to be solvable (rule 6). So here it's refused, with `No arrangement meets all those wishes with a count of 3.` That names the count, since the puzzle that stays on the board can be solved (rule 7).
 
 ## Rules that must always hold
 1. Every horse on the carousel leaves exactly once.
@@ -18,6 +17,8 @@
 11. Every made or dealt puzzle that opens can be solved, and has exactly as many winning arrangements as it says.
 12. A deal is the same puzzle in every run, whatever was played before.
 13. A refused make or deal changes nothing, and winning a made or dealt puzzle never marks one of the ten solved.
+14. Changing the count moves no horse, and a refused `count` changes nothing.
+15. After I've changed its count, opening one of the ten or a deal again gives me the original, with its own count.
 
 ## Other rules
 - Each puzzle gives its own opening count, which starts at pole A, going forward, in the outer ring.
@@ -45,11 +46,16 @@
 - A made puzzle's wishes are, in order: each listed foal follows its mother if she's listed (Pip, Button, Sprout, Acorn), then the typed wishes, then Major leaves last. A wish that's typed twice is listed twice.
 - In a `make`, "and" or a comma may go between the horses that are listed or bolted, and "on" before a bolt's pole.
 - A `make` is refused, with a reason that's true of the line, if it breaks the forms in README.md, repeats a part other than a wish, lists or bolts a horse twice, names a horse or pole that its puzzle lacks, or can't give each horse its own pole. Otherwise, if over eight poles have no bolted horse, it gets `Bolt more horses: at most 8 poles can be free.` Otherwise, if nothing wins, it gets `No arrangement meets all those wishes.`
+- An empty part of a `make` is skipped, so a stray semicolon doesn't break its form.
+- A wish that could never be met, such as `pip 9` among five horses or `pip after pip`, isn't a broken form, so it gets `No arrangement meets all those wishes.` But `pip 0` is one, since places start at 1.
 - Two arrangements differ if any horse is on a different pole, even if the horses leave in the same order.
 - A deal with missing or wrong numbers gets `Deal 5 to 12 horses, with a number from 1 to 999, as in: deal 7 41`
 - Each deal is a puzzle that `make` would accept. It has exactly one winning arrangement, a foal and its mother, at most half its horses bolted, and at most two wishes of the typed kinds. From eight horses up, it has inner poles, a horse that jumps and one that reverses. Each size's first 100 deals all differ, in more than the order of their lists.
-- A made or dealt puzzle is headed `Your own puzzle` or `Deal 41 with 7 horses`, and says how many arrangements win in place of a story. It always opens with only the bolted horses placed, even if it's the one in play.
+- A made or dealt puzzle is headed `Your own puzzle` or `Deal 41 with 7 horses`, and says how many arrangements win in place of a story. A `make` or a `deal` always opens it with only the bolted horses placed, even if it's the one in play.
 - A win of one ends at `Every wish came true. The horses are free!`, and a deal below 999 adds `Type next for another.` At 999, or in a made puzzle, `next` says `This is the last puzzle.`
 - From a made or dealt puzzle, `puzzle 4` opens puzzle 4 afresh, and `puzzles` marks none with `>`. That list always ends with `For a new one, try: deal 7`
+- A `count` that changes the opening count keeps the poles, horses, bolts and wishes in their order. From then on the puzzle is a made one, under all the rules for those, even if the count is changed back.
+- A `count` that the puzzle already has changes nothing, and gets what `look` gives.
+- A `count` without just one number from 0 to 9, read as in a `make`, gets `Give an opening count from 0 to 9, as in: count 2`
 - Every answer comes within a second.
 - The game exits with 0 at `quit` or the end of its input, 1 if its input can't be read, 2 for a wrong command line, and 101 if its output can't be written. A closed pipe ends it with 141.
