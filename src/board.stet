@@ -1,5 +1,5 @@
 // A puzzle as the player has arranged it so far, and the moves that change it.
-import ./horses { Horse, Letter }
+import ./horses { Count, Horse, Letter }
 import ./poles { Pole, Seating }
 import ./puzzle { Puzzle, keeps }
 import ./ride { Leap, counted_out, order_of }
@@ -25,6 +25,7 @@ pub type Refusal =
   | empty_pole(Pole)
   | ambiguous(Horse, Pole)  // A lone letter could be either.
   | still_waiting(List<Horse>)
+  | unwinnable_with(Count)  // No arrangement wins from this opening count.
 
 // The player has won if no wish is broken.
 pub data Outcome { leaps: List<Leap>, broken: Broken? }
@@ -143,6 +144,10 @@ pub fn Board.clear(edit self) {
   claim identical(@puzzle, old @puzzle) and @seating == @puzzle.bolted
 
   @seating = @puzzle.bolted
+}
+
+pub fn Board.with_opening(self, opening: Count) -> Board {
+  Board { puzzle: @puzzle.with_opening(opening), seating: @seating }
 }
 
 // Runs the ride, which leaves the board as it is.

@@ -20,6 +20,7 @@ pub type Command =
   | open(Level)
   | make(Recipe)
   | deal(Deal)
+  | set_opening(Count)
   | next
   | help
   | quit
@@ -47,6 +48,7 @@ pub fn parse(typed: Str) -> Command {
     ["puzzle", number] => :open(parse_level(number))
     ["make", ..] => :make(parse_recipe(plain.trim().trim_prefix("make")))
     ["deal", ..] => :deal(parse_deal(words[1..]))
+    ["count", ..] => :set_opening(parse_opening(words[1..]))
     ["next"] => :next
     ["help"] | ["rules"] | ["?"] => :help
     ["quit"] | ["exit"] | ["q"] => :quit

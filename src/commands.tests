@@ -15,6 +15,8 @@ test parse {
   "puzzle 10"               => :open(10)
   "deal 7"                  => :deal(Deal { size: 7, number: 1 })
   "Deal 12 999."            => :deal(Deal { size: 12, number: 999 })
+  "count 0"                 => :set_opening(0)
+  "COUNT 9."                => :set_opening(9)
   "Ride."                   => :ride
   " puzzle 4 . "            => :open(4)
   "."                       => :look
@@ -177,6 +179,15 @@ test "a make that breaks a form is told which" {
     ("No part can begin with \"pole\". Try: help", "pole 3"),
   ] {
     for line in lines.split('|') { expect (line, complaint("make {line}")) == (line, message) }
+  }
+}
+
+test "a count's number is read as in a make" {
+  number = each("3", "03", "+3", "-0", "", "10", "-1", "b", "2 3", "2,", "99999999999999999999")
+  make = "make poles 3; horses c p m; count {number}"
+  expect complaint("count {number}") == complaint(make)
+  if understood(make) is some(:make(recipe)) {
+    expect parse("count {number}") == :set_opening(recipe.opening)
   }
 }
 

@@ -3,12 +3,13 @@ import ./board { Board, Refusal }
 import ./commands { Command }
 import ./dealer { Deal }
 import ./hints
-import ./horses { Horse }
+import ./horses { Count, Horse }
 import ./levels { Level, level_count }
 import ./naming { Name, can_only_mean, horse_to_move }
 import ./poles { Pole }
 import ./puzzle { keeps }
 import ./recipe { Flaw, Recipe }
+import ./solver
 import ./telling
 
 const welcome = """
@@ -45,6 +46,8 @@ const help = """
     deal 7 41         play deal 41 with 7 horses, which is the same for everyone
                       (5 to 12 horses, deals 1 to 999; deal 7 means deal 7 1)
     make ...          play a puzzle of your own, as below
+    count 3           change this puzzle's opening count (0 to 9), which makes
+                      it your own puzzle; the horses stay on their poles
     help, quit
   MAKING A PUZZLE
     make poles 5 1; horses clover pip kite major; bolt major w; kite after pip
@@ -60,7 +63,7 @@ const help = """
     Juniper and Acorn, and Ember, Flint, Kite, Tango, Vesper and Major.
   """
 
-// Where the puzzle in play came from.
+// Where the puzzle in play came from. One whose count was changed is a made one.
 type Origin = level(Level) | made(winner_count: Size) | dealt(Deal)
 
 pub type Game {
@@ -148,6 +151,7 @@ spec fn is_true_of(reason: Refusal, board: Board) -> Bool {
     :still_waiting(horses) => every horse: Horse {
       horses.has(horse) == (board.puzzle.horses.has(horse) and not board.is_placed(horse))
     }
+    :unwinnable_with(opening) => board.puzzle.with_opening(opening).has_winner_count(0)
   }
 }
 
@@ -242,6 +246,7 @@ fn Game.obey(edit self, command: Command) -> List<Text> {
     :open(level) => return @open(level)
     :make(recipe) => return @make(recipe)
     :deal(deal) => return @deal(deal)
+    :set_opening(opening) => return @set_opening(opening)
     :next => return @next()
     :help => return [help]
     :quit => return @quit()
@@ -361,6 +366,15 @@ fn Game.make(edit self, recipe: Recipe) -> List<Text> {
 
 fn Game.deal(edit self, deal: Deal) -> List<Text> {
   self = Game { origin: :dealt(deal), board: Board.new(deal.puzzle()), solved: @solved }
+  @introduction()
+}
+
+fn Game.set_opening(edit self, opening: Count) -> List<Text> {
+  if opening == @board.puzzle.opening { return telling.scene(@board) }
+  board = @board.with_opening(opening)
+  winners = solver.solutions(board.puzzle)
+  if winners.is_empty() { fail Refusal.unwinnable_with(opening) }
+  self = Game { origin: :made(winners.size), board, solved: @solved }
   @introduction()
 }
 

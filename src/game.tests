@@ -527,3 +527,90 @@ test "from a deal, the list marks no puzzle, and any of the ten opens afresh" {
   expect game.play(["puzzle 1"]) == Game.new(1).play(["puzzle 1"])
   expect game.play(["puzzles"]) == " >{list[2..]}"
 }
+
+// What a count that's changed should get, if the game is then as it is now.
+fn Game.as_own_puzzle(self, winners: Str) -> Text {
+  "Your own puzzle\nIt has {winners}.\n\n{telling.scene(@board).join("\n")}"
+}
+
+test "with another count, one of the ten keeps its horses and plays as a made puzzle" {
+  var game = Game.new(1)
+  expect game.play(["clover a pip b major c", "ride"]).contains("Pip ran off without Clover.")
+  changed = game.play(["count 0"])
+  expect changed == game.as_own_puzzle("1 winning arrangement")
+  expect changed.contains("Counting from A, the first horse leaps at once.")
+  expect game.seats() == "Clover Pip Major"
+  expect game.play(["ride"]).contains("But Major cut in between Clover and Pip.")
+  expect game.play(["clover a pip c major b", "ride"]).ends_with("The horses are free!")
+  expect game.play(["next"]) == "This is the last puzzle."
+  expect game.play(["puzzles"]).count(">") == 0 and game.solved.is_empty()
+  expect game.play(["puzzle 1"]) == Game.new(1).play(["puzzle 1"])
+}
+
+test "after a count, hints are for the new one, and the same horses are bolted" {
+  var game = Game.new(8)
+  expect game.play(["kite a dahlia d", "count 3"]) == game.as_own_puzzle("1 winning arrangement")
+  expect game.play(["hint"]) == "Hint: no solution keeps them all where they are. Take Kite off."
+  expect game.play(["take major"]) == "Major is bolted on, and can't be moved."
+  expect game.seats_after("clear") == "_ _ _ _ Major Sprout _ Acorn _"
+  expect game.play(["hint"]) == "Hint: so far so good. Put Dahlia on D."
+}
+
+test "a made puzzle's winners are counted again for each new count" {
+  var game = Game.new(1)
+  _ = game.play(["make poles 6; horses clover pip ember sprout major; bolt ember b", "pip c"])
+  expect game.play(["COUNT 2."]) == game.as_own_puzzle("4 winning arrangements")
+  expect game.play(["count 2"]) == game.play(["look"])
+  expect game.play(["count 3"]) == game.as_own_puzzle("1 winning arrangement")
+  expect game.play(["count 0"]) == game.as_own_puzzle("10 winning arrangements")
+  expect game.seats() == "_ Ember Pip _ _ _"
+}
+
+test "the count that a puzzle already has is a look, and its win still counts" {
+  var game = Game.new(2)
+  expect game.play(["count 2"]) == Game.new(2).play(["look"])
+  scene = game.play(["clover d pip a dahlia c button b"])
+  expect game.play(["count 2"]) == scene
+  expect game.play(["ride"]).ends_with("You've solved 1 of 10. Type next to go on.")
+  expect game.play(["next"]).starts_with("Puzzle 3 of 10")
+}
+
+test "a count with a missing or wrong number, or more words, changes nothing" {
+  var game = Game.new(1)
+  _ = game.play(["clover b"])
+  before = copy game
+  expect game.play(["count{each("", " 10", " -1", " b", " 2 3", " 2; pip 1", " 2;")}"])
+    == "Give an opening count from 0 to 9, as in: count 2"
+  expect game == before
+}
+
+test "a count that nothing wins with is refused, and the puzzle is still one of the ten" {
+  var game = Game.new(2)
+  _ = game.play(["clover d pip a dahlia c button b"])
+  before = copy game
+  expect game.play(["count 4"]) == "No arrangement meets all those wishes with a count of 4."
+  expect game == before
+  expect game.play(["ride"]).ends_with("You've solved 1 of 10. Type next to go on.")
+}
+
+test "a deal with another count has no next, and is the original when it's dealt again" {
+  var game = Game.new(1)
+  dealt = game.play(["deal 8 3"])
+  scene = game.play(["rosie a"])
+  expect game.play(["count 3"]) == scene
+  expect game.play(["count 4"]) == game.as_own_puzzle("3 winning arrangements")
+  expect game.board.pole_of(:rosie) == :a
+  expect game.play(["next"]) == "This is the last puzzle."
+  expect game.play(["deal 8 3"]) == dealt
+  expect game.play(["next"]).starts_with("Deal 4 with 8 horses\n")
+}
+
+test "a puzzle stays your own when its count is changed back" {
+  var game = Game.new(4)
+  winner = "clover e rosie a sprout c major d"
+  expect game.play(["count 5", "count 0"]) == game.as_own_puzzle("1 winning arrangement")
+  expect game.play([winner, "ride"]).ends_with("The horses are free!")
+  expect game.play(["puzzles"]).count(">") == 0 and game.solved.is_empty()
+  expect game.play(["puzzle 4"]) == Game.new(4).play(["puzzle 4"])
+  expect game.play([winner, "ride"]).ends_with("You've solved 1 of 10. Type next to go on.")
+}

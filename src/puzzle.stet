@@ -25,6 +25,11 @@ fn has_each_once<T: Equal>(items: [T]) -> Bool {
   }
 }
 
+// With another count it's the player's own puzzle, so it loses any title and story.
+pub fn Puzzle.with_opening(self, opening: Count) -> Puzzle {
+  Puzzle { ..self, title: "", story: "", opening }
+}
+
 // Whether the seating uses only these poles and horses, and has no horse on two poles.
 pub fn fits(seating: Seating, poles: [Pole], horses: [Horse]) -> Bool {
   seating.all((pole, horse) => {

@@ -151,6 +151,7 @@ pub fn refusal(reason: Refusal) -> List<Text> {
       "{pole.letter} could be {horse.title} or pole {pole.letter}. Type the horse's name.",
     ]
     :still_waiting(horses) => wrapped("Nobody gets left behind. Still to place:", titles(horses))
+    :unwinnable_with(count) => ["No arrangement meets all those wishes with a count of {count}."]
   }
 }
 
