@@ -614,3 +614,47 @@ test "a puzzle stays your own when its count is changed back" {
   expect game.play(["puzzle 4"]) == Game.new(4).play(["puzzle 4"])
   expect game.play([winner, "ride"]).ends_with("You've solved 1 of 10. Type next to go on.")
 }
+
+// Types a count, and compares what happens with the model, which tries every arrangement.
+fn Game.check_count(edit self, opening: Count) {
+  before = copy self
+  answer = @play(["count {opening}"])
+  puzzle = Puzzle { ..before.board.puzzle, title: "", story: "", opening }
+  count = model.winner_count(puzzle)
+  if opening == before.board.puzzle.opening {
+    expect self == before and answer == @play(["look"])
+  } else if count == 0 {
+    expect self == before
+    expect answer == "No arrangement meets all those wishes with a count of {opening}."
+  } else {
+    expect answer.starts_with("Your own puzzle\nIt has {count} winning arrangement")
+    expect scene_in(answer) == @play(["look"])
+    expect @board.puzzle == puzzle and @board.seating == before.board.seating
+    _ = @respond("clear")
+    @follow_hints()
+    expect @play(["ride"]).ends_with("The horses are free!") and @solved == before.solved
+  }
+}
+
+test "each count of each of the ten is as the model says, and the original comes back" {
+  (level, opening) = (each(1..=level_count), each(0..=9))
+  var rng = random.new(u64(10 * level + opening))
+  var game = scattered(level, edit rng)
+  game.check_count(opening)
+  _ = game.play(["puzzle {level}", "clear"])
+  expect game == Game.new(level)
+}
+
+test "a deal's counts are as the model says, and the original comes back" (
+  number: dealer.DealNumber,
+  first: Count,
+  second: Count,
+) {
+  var game = Game.new(1)
+  line = "deal {5 + number % 4} {number}"
+  dealt = game.play([line])
+  game.follow_hints()
+  game.check_count(first)
+  game.check_count(second)
+  expect game.play([line]) == dealt
+}

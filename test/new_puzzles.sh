@@ -24,6 +24,13 @@ cast='ember flint tango acorn button clover sprout major'
 opens_with 40320 "poles 8 1; horses $cast; bolt major w"
 opens_with 18412 "poles 8 2; horses $cast kite vesper; bolt major w kite x"
 
-# A very long make is refused like a short one.
+# So does a new count for such a puzzle.
+printf 'make %s\nember b\ncount 9\n' "poles 8 1; horses $cast; bolt major w" |
+  timeout 1 "$PROGRAM" > out
+[ "$(grep -c 'It has 40320 winning arrangements.' out)" = 2 ]
+
+# A very long make or count is refused like a short one.
 { printf 'make poles 8; horses'; yes ' m' | head -n 1000000 | tr -d '\n'; } | "$PROGRAM" > out
 grep -qF 'Major is listed twice.' out
+{ printf 'count'; yes ' 3' | head -n 1000000 | tr -d '\n'; } | "$PROGRAM" > out
+grep -qF 'Give an opening count from 0 to 9' out
