@@ -228,6 +228,22 @@ fn Game.obey(edit self, command: Command) -> List<Text> {
     succeeds and @origin == :dealt(deal) and @board.seating == @board.puzzle.bolted
   }
 
+  // One of the ten always opens as the original, since the puzzle on the board is its origin's.
+  claim if command is :open(level) { succeeds and @origin == :level(level) }
+
+  // A count moves no horse. If the puzzle has it already, nothing changes. Otherwise it makes the
+  // puzzle the player's own, unless nothing would win.
+  claim if command is :set_opening(_) { @board.seating == old @board.seating }
+  claim if command is :set_opening(opening) {
+    if opening == old @board.puzzle.opening {
+      succeeds and identical(self, old self)
+    } else if succeeds {
+      @origin is :made(_) and @board.puzzle.is_recount_of(old @board.puzzle, opening)
+    } else {
+      fails Refusal(reason) and reason == :unwinnable_with(opening)
+    }
+  }
+
   // Only a move or a change of puzzle touches the board. A ride or a hint doesn't.
   claim if command is :ride | :hint | :look | :list_puzzles | :help | :quit {
     identical(@board, old @board)
@@ -235,9 +251,8 @@ fn Game.obey(edit self, command: Command) -> List<Text> {
 
   match command {
     :put(seats) => @board = with_placed(copy @board, seats)
-    :lift(names) =>
-      @board = with_lifted(copy @board, names.map(name => horse_to_move(name, @board)))
-    :swap(first, second) => @board.swap(horse_to_move(first, @board), horse_to_move(second, @board))
+    :lift(names) => @board = with_lifted_named(@board, names)
+    :swap(first, second) => @board = with_swapped(copy @board, first, second)
     :clear => @board.clear()
     :look => {}
     :ride => return @ride()
@@ -295,6 +310,18 @@ fn with_placed(take board: Board, seats: [(Horse, Pole)]) -> Board {
   board
 }
 
+fn with_lifted_named(board: Board, names: [Name]) -> Board {
+  claim if succeeds {
+    has_lifted_named(names, board, result) and identical(result.puzzle, board.puzzle)
+  }
+
+  claim if fails reason {
+    is_true_of(reason, board) and reason is not :same_pole(_, _, _)
+  }
+
+  with_lifted(copy board, names.map(name => horse_to_move(name, board)))
+}
+
 fn with_lifted(take board: Board, horses: [Horse]) -> Board {
   claim if succeeds { has_lifted(horses, old board, result) }
   claim if fails reason {
@@ -312,7 +339,22 @@ fn with_lifted(take board: Board, horses: [Horse]) -> Board {
   board
 }
 
+fn with_swapped(take board: Board, first: Name, second: Name) -> Board {
+  claim if succeeds {
+    has_swapped(first, second, old board, result) and identical(result.puzzle, old board.puzzle)
+  }
+
+  claim if fails reason {
+    is_true_of(reason, old board) and reason is not :same_pole(_, _, _)
+  }
+
+  board.swap(horse_to_move(first, board), horse_to_move(second, board))
+  board
+}
+
 fn Game.ride(edit self) -> List<Text> {
+  claim if fails reason { reason is :still_waiting(_) and is_true_of(reason, @board) }
+
   outcome = @board.ride()
   story = telling.escape(@board.puzzle.wishes, outcome)
   if outcome.broken is not none {
@@ -370,6 +412,10 @@ fn Game.deal(edit self, deal: Deal) -> List<Text> {
 }
 
 fn Game.set_opening(edit self, opening: Count) -> List<Text> {
+  claim if fails reason {
+    reason == :unwinnable_with(opening) and is_true_of(reason, @board)
+  }
+
   if opening == @board.puzzle.opening { return telling.scene(@board) }
   board = @board.with_opening(opening)
   winners = solver.solutions(board.puzzle)

@@ -25,8 +25,19 @@ fn has_each_once<T: Equal>(items: [T]) -> Bool {
   }
 }
 
+// Whether it has this opening count, and the original's poles, horses, bolts and wishes in order.
+pub spec fn Puzzle.is_recount_of(self, original: Puzzle, opening: Count) -> Bool {
+  @opening == opening
+    and @poles == original.poles
+    and @horses == original.horses
+    and identical(@bolted, original.bolted)
+    and @wishes == original.wishes
+}
+
 // With another count it's the player's own puzzle, so it loses any title and story.
 pub fn Puzzle.with_opening(self, opening: Count) -> Puzzle {
+  claim result.is_recount_of(self, opening)
+
   Puzzle { ..self, title: "", story: "", opening }
 }
 
