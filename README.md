@@ -55,6 +55,15 @@ Each listed foal also wishes to follow its mother, if she's listed, and Major to
 game says how many arrangements win, and refuses the puzzle if none does. Winning a made or dealt
 puzzle doesn't count toward the ten.
 
+## Changing the opening count
+`count 3` changes the opening count of the puzzle in play to 3, whether it's one of the ten, a deal
+or one that you made. It takes one number from 0 to 9. The poles, horses, bolts and wishes stay as
+they are, and the horses that you've placed stay on their poles.
+
+From then on it's your own puzzle, and plays as a made one does, even if you change the count back.
+`puzzle 4` or `deal 7 41` opens the original again. If the puzzle already has that count, you just
+get a `look`. If no arrangement would win with it, the count is refused, and nothing changes.
+
 ## What's proved
 These hold for any puzzle, and not just for the ten. They don't cover reading what you type, or
 putting the answer into words.
@@ -76,8 +85,8 @@ putting the answer into words.
   the horses that it names, and no others.
 - **Lone letters.** A take or a swap never moves a horse on a letter that could mean a different
   horse or pole of the puzzle. A letter that leaves no doubt is read as its horse, if that can move.
-- **Refusals.** A refused line changes nothing. Once a move, a ride or a make has been read, any
-  reason for refusing it is true of the board that you see, or of the line that you typed.
+- **Refusals.** A refused line changes nothing. Once a move, a ride, a make or a count has been
+  read, any reason for refusing it is true of the board that you see, or of the line that you typed.
 - **The solver** finds every winning arrangement once, and nothing else.
 - **A made puzzle** that opens has the poles, horses, count, bolts and wishes that you gave, with
   only its bolted horses placed. It can be solved, in exactly as many ways as were counted. A make
@@ -88,6 +97,10 @@ putting the answer into words.
   arrangement, a foal's wish, at most half its horses bolted and at most two wishes of the typed
   kinds. From eight horses up, it has inner poles, a horse that jumps and one that reverses. The
   dealer draws puzzles until one passes, and that it ever stops is only tested.
+- **A change of count** moves no horse, and changes nothing if the puzzle has that count already.
+  Otherwise it's refused exactly when no arrangement would win. If it's accepted, the puzzle is a
+  made one with that count and the same poles, horses, bolts and wishes, and can be solved in
+  exactly as many ways as were counted. Opening one of the ten or a deal always gives the original.
 - **The hints,** if the puzzle can be solved. A hint asks you to take a horse off only if no winning
   arrangement keeps all the placed horses. That horse is placed and isn't bolted, and the number
   that have to move is the fewest possible. A hint to place a horse is a legal move toward a win
@@ -113,10 +126,12 @@ src/wishes.stet. They're about calls that return, so they don't rule out a panic
 - That typing a hint's sentence makes its move, for each loose horse and free pole of each puzzle.
 - Reading a make or a deal, and which foals get a wish. Random makes, sound or not, are compared with
   the model, and so are the winners of random deals.
+- Reading a count. Every count of each of the ten is compared with the model, and so are random
+  counts of deals with up to eight horses.
 - That all 7,992 deals open, and are the same when they're played in the opposite order. That each
   size's first 100 all differ.
-- That answers come within a second. A make and a hint are timed on puzzles with eight free poles
-  and up to 40,320 winners, and the deals are timed together.
+- That answers come within a second. A make, a count and a hint are timed on puzzles with eight
+  free poles and up to 40,320 winners, and the deals are timed together.
 - That `next` and `puzzle` open the right puzzle, and that the hint is for the board in play.
 - All that's printed, including the picture, the told escape and the words of a hint.
 - That odd or damaged input doesn't make the game panic.
