@@ -132,7 +132,7 @@ src/wishes.stet. They're about calls that return, so they don't rule out a panic
   size's first 100 all differ.
 - That answers come within a second. A make, a count and a hint are timed on puzzles with eight
   free poles and up to 40,320 winners, and the deals are timed together.
-- That `next` and `puzzle` open the right puzzle, and that the hint is for the board in play.
+- That `next` opens the right puzzle, and that the hint is for the board in play.
 - All that's printed, including the picture, the told escape and the words of a hint.
 - That odd or damaged input doesn't make the game panic.
 
