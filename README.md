@@ -65,51 +65,51 @@ From then on it's your own puzzle, and plays as a made one does, even if you cha
 get a `look`. If no arrangement would win with it, the count is refused, and nothing changes.
 
 ## What's proved
-These hold for any puzzle, and not just for the ten. They don't cover reading what you type, or
-putting the answer into words.
+These hold for any puzzle, and not just for the ten. They start from a command that the game has
+understood: reading what you type, and putting the answer into words, are only tested.
 
 - **The count.** Exactly as many remaining horses go by as the last one's number says, and the next
-  one leaps. Empty poles are skipped, and reversals and jumps take effect. The horses that are
-  listed as going by are those same ones, in order.
-- **The ride** runs whenever every horse has a pole, from the player's seating and the puzzle's
-  opening count. Each horse leaves exactly once.
-- **The verdict.** A ride is a win exactly when its order of leaving meets every wish. Otherwise, the
-  wish that's picked out really isn't met, and the leap that's blamed is the one that put it out of
-  reach. Until that leap, each wish, taken alone, could still have been met by some order of leaving,
-  if it ever could.
-- **The score.** A puzzle is marked solved by a winning ride of it, and by nothing else. So a made
-  or dealt puzzle never marks one of the ten.
-- **The moves.** Putting one horse on a pole, taking one off, swapping two and clearing the board
-  are accepted exactly when they're legal, and move just the horses that they should. No horse is on
-  two poles, and a bolted horse never moves. A put, a take or a swap that's accepted moves all
-  the horses that it names, and no others.
+  one leaps. Empty poles are skipped, and reversals and jumps take effect. The ride lists the horses
+  that went by, in order.
+- **The ride** runs whenever every horse has a pole, from your arrangement and the puzzle's opening
+  count. Each horse leaves exactly once.
+- **The verdict.** You win exactly when the order of leaving meets every wish. If you lose, the wish
+  that's named really is broken, and the leap that's blamed is the one that put it out of reach. No
+  earlier leap put any one wish out of reach.
+- **The score.** One of the ten is marked solved by a winning ride of it, and by nothing else. So
+  winning a made or dealt puzzle never marks one.
+- **The moves.** No horse is ever on two poles, and a bolted horse never moves. A put, a take or a
+  swap that's accepted moves the horses that it names as it says, and no others. That every legal
+  move is accepted, and that `clear` takes off all but the bolted horses, is proved of the board's
+  single moves, but only tested of your commands.
 - **Lone letters.** A take or a swap never moves a horse on a letter that could mean a different
   horse or pole of the puzzle. A letter that leaves no doubt is read as its horse, if that can move.
-- **Refusals.** A refused line changes nothing. Once a move, a ride, a make or a count has been
-  read, any reason for refusing it is true of the board that you see, or of the line that you typed.
-- **The solver** finds every winning arrangement once, and nothing else.
-- **A made puzzle** that opens has the poles, horses, count, bolts and wishes that you gave, with
-  only its bolted horses placed. It can be solved, in exactly as many ways as were counted. A make
-  that's been read opens exactly when it keeps the rules, leaves at most eight poles free and can be
-  solved. A broken rule is reported before too many free poles, and that before having no solution.
-- **A deal** depends only on its two numbers, and opens with only its bolted horses placed. It keeps
-  the rules of a make, and has the number of horses that you asked for, exactly one winning
-  arrangement, a foal's wish, at most half its horses bolted and at most two wishes of the typed
-  kinds. From eight horses up, it has inner poles, a horse that jumps and one that reverses. The
-  dealer draws puzzles until one passes, and that it ever stops is only tested.
+- **Refusals.** A refused command changes nothing, and nor does a line that the game can't read. The
+  reason for refusing a move, a ride, a make or a count is true of your board or of your command.
+- **The solver,** which the hints and the numbers of winning arrangements come from, finds every
+  winning arrangement once, and nothing else.
+- **A made puzzle** opens exactly when it keeps the rules, leaves at most eight poles free and can be
+  solved. If not, you're told of the first of those that fails. It has the poles, horses, count,
+  bolts and wishes that you gave, with only its bolted horses placed, and exactly as many winning
+  arrangements as it says. Which foals get a wish is only tested.
+- **A deal** depends only on its two numbers, and `deal` opens it with only its bolted horses placed.
+  It keeps the rules of a make, and has the number of horses that you asked for, exactly one winning
+  arrangement, a foal's wish, at most half its horses bolted and at most two wishes of the kinds that
+  you can type. From eight horses up, it has inner poles, a horse that jumps and one that reverses.
+  That the dealer always finds such a puzzle is only tested.
 - **A change of count** moves no horse, and changes nothing if the puzzle has that count already.
   Otherwise it's refused exactly when no arrangement would win. If it's accepted, the puzzle is a
-  made one with that count and the same poles, horses, bolts and wishes, and can be solved in
-  exactly as many ways as were counted. Opening one of the ten or a deal always gives the original.
-- **The hints,** if the puzzle can be solved. A hint asks you to take a horse off only if no winning
+  made one with that count and the same poles, horses, bolts and wishes, and has exactly as many
+  winning arrangements as it says. Opening one of the ten or a deal always gives the original.
+- **The hints,** if the puzzle can be solved. You're asked to take a horse off only if no winning
   arrangement keeps all the placed horses. That horse is placed and isn't bolted, and the number
   that have to move is the fewest possible. A hint to place a horse is a legal move toward a win
   that keeps them all, and you're told to ride exactly when you'd win. Following the hints wins from
   any start.
 
-The claims take some things as given: the tables of horses and poles with their initials, the rule
+The proofs take some things as given: the tables of horses and poles with their initials, the rule
 of the count at the top of src/ride.stet, and what each wish means, which is `is_met` in
-src/wishes.stet. They're about calls that return, so they don't rule out a panic.
+src/wishes.stet. They don't rule out a crash.
 
 ## What's only tested
 - That each of the ten puzzles can be solved. Every arrangement of each is tried on a separate model,
