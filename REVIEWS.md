@@ -46,3 +46,37 @@ These are as NOTES.md says, but could hurt a player.
 - Fillers, commas, semicolons and periods out of place; signed, padded and huge numbers; a horse
   named twice; tabs, CR LF, control characters and text that isn't ASCII; the game piped into itself.
 - Puts, takes, swaps and makes of 5 to 6 MB, each answered within 0.3 s. Exit codes 1, 2, 101 and 141.
+
+## 2027-01-07, second review, of b7da837
+No new bug. The code is as it was for the review above, and its three bugs still happen. This one
+looked mostly at what's printed, at the terminal and at the released build.
+
+### For the owner to decide
+These break no rule, but could puzzle a player.
+- **A correction on one line works only in some orders.** In puzzle 1, `clover a clover b pip a`
+  puts Pip on A and Clover on B. But `clover a pip a clover b`, which would end the same way, gets
+  `Clover and Pip can't both go on pole A.` NOTES.md says that a horse sent to two poles ends on the
+  later one, and not that the earlier one has to be free too.
+- **A deal's number is shown only as it opens.** Neither `look` nor `puzzles` gives it, and typing
+  the `deal` again takes the placed horses off. It's needed to share the deal, or to get it back
+  after a `count`.
+- **A no-break space isn't a space.** A line that's pasted from a web page or a chat may have one.
+  `deal 7 41` is then refused, in words that look untrue: `I don't understand "deal 7 41". Try: help`
+
+### What was tried
+- Every word of 49,555 rides against a new model: who goes by, the reversals, jumps and empty rings,
+  the leap that's blamed and the "But ..." line. They were on the ten, all the deals and about 1,900
+  makes, drawn from every shape of carousel. Each picture was read back by position, for its order of
+  poles, its shared spokes, and its horses, numbers and bolts. All agreed.
+- All 7,992 deals, read from their pictures. Typed back as a `make`, each gives the same puzzle, and
+  trying every arrangement finds exactly one winner. `stet release` deals the same as `stet build`.
+- All ten won by pasted hints, out of order and some twice, with the right tally and ending. 3,000
+  random steps among `puzzle`, `deal`, `count`, `next`, `clear` and wins, with `puzzles` checked
+  after each.
+- About 150,000 lines of jumbled commands, names, letters and fillers in the released game. None
+  panicked, and `look` was the same after each refusal as before it.
+- On a terminal: Ctrl-C, Ctrl-D in the middle of a line, a stop and resume, a hangup, a paste of
+  several lines, and non-blocking input. Also a pipe left idle for over six minutes, closed input or
+  output, a file read from its middle, through a link or while the game appends to it, and 17 command
+  lines, most of them odd.
+- A make with 40,320 winners and six wishes, then a put, a count and two hints: 0.05 s in all.
