@@ -1,7 +1,7 @@
 # Notes
 
 ## Open questions about the spec
-- **What if no arrangement wins with the count that `count` asks for?** The ticket doesn't say, and every puzzle has to be solvable (rule 6). So here it's refused, with `No arrangement meets all those wishes with a count of 3.` That names the count, since the puzzle that stays on the board can be solved (rule 7).
+None.
 
 ## Rules that must always hold
 1. Every horse on the carousel leaves exactly once.
@@ -56,6 +56,7 @@
 - From a made or dealt puzzle, `puzzle 4` opens puzzle 4 afresh, and `puzzles` marks none with `>`. That list always ends with `For a new one, try: deal 7`
 - A `count` that changes the opening count keeps the poles, horses, bolts and wishes in their order. From then on the puzzle is a made one, under all the rules for those, even if the count is changed back.
 - A `count` that the puzzle already has changes nothing, and gets what `look` gives.
+- A `count` with which no arrangement wins is refused, with `No arrangement meets all those wishes with a count of 3.`
 - A `count` without just one number from 0 to 9, read as in a `make`, gets `Give an opening count from 0 to 9, as in: count 2`
 - Every answer comes within a second.
 - The game exits with 0 at `quit` or the end of its input, 1 if its input can't be read, 2 for a wrong command line, and 101 if its output can't be written. A closed pipe ends it with 141.
