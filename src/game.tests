@@ -45,6 +45,33 @@ test "a pole that's mentioned isn't taken for the horse with its initial" {
   expect game.board.pole_of(:clover) == :a
 }
 
+test "a slip for a pole's letter doesn't take off the horse with that initial" {
+  var game = Game.new(4)
+  _ = game.play(["clover a rosie c sprout d major e"])
+  slip = each(
+    "take clover off s",
+    "take clover on r",
+    "take clover off q",
+    "take off rosie off m",
+    "Take Clover off M.",
+    "take on m",
+    "take clover on r and major",
+  )
+  expect game.play([slip]) == "Name each horse without its pole, as in: take pip"
+  expect game.seats() == "Clover Pip Rosie Sprout Major"
+}
+
+test "a horse may follow take off, or off and a comma, and its name may follow any off" {
+  (line, seats) = each(
+    ("take off s", "Clover Pip Rosie _ Major"),
+    ("take clover off, s", "_ Pip Rosie _ Major"),
+    ("take clover off sprout", "_ Pip Rosie _ Major"),
+  )
+  var game = Game.new(4)
+  _ = game.play(["clover a rosie c sprout d major e"])
+  expect game.seats_after(line) == seats
+}
+
 test "a letter that could be a horse or a pole is refused, and two letters are the horse" {
   var game = Game.new(2)
   _ = game.play(["clover b pip d dahlia a button c"])
