@@ -140,6 +140,31 @@ test complaint {
   "clover b. pip a"             => "\"b.\" isn't a pole's letter."
 }
 
+// Every list of up to this many of the words, with repeats.
+fn wordings(words: [Text], longest: Int) -> List<List<Text>> {
+  if longest == 0 { return [[]] }
+  shorter = wordings(words, longest - 1)
+  [List<Text>()] + words.flat_map(first => shorter.map(rest => [first] + rest))
+}
+
+test "a take names just its horses, and is refused if any letter stands where a pole would" {
+  letter: Letter = u8(each(65..=90))
+  typed = "{Char(letter)}"
+  meanings: Map<Text, Name> = Map.of_pairs([(typed, Name.letter(letter)), ("pip", :horse(:pip))])
+  for words in wordings([typed, "pip", "on", "off", "and", "with", ","], 4) {
+    line = "take {words.join(" ")}"
+    rest = line.trim_prefix("take off")
+    names = words.filter_map(word => meanings.get(word))
+    if rest.contains("on {typed}") or rest.contains("off {typed}") {
+      expect (line, complaint(line)) == (line, "Name each horse without its pole, as in: take pip")
+    } else if names.is_empty() {
+      expect (line, complaint(line)) == (line, "Name the horses to take off, as in: take pip")
+    } else {
+      expect (line, understood(line)) == (line, :lift(names))
+    }
+  }
+}
+
 test "the parts of a make come in any order, and its names are read as in a put" {
   recipe = Recipe {
     outer: 6,
