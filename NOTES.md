@@ -19,6 +19,7 @@ None.
 13. A refused make or deal changes nothing, and winning a made or dealt puzzle never marks one of the ten solved.
 14. Changing the count moves no horse, and a refused `count` changes nothing.
 15. After I've changed its count, opening one of the ten or a deal again gives me the original, with its own count.
+16. A take never reads the letter after "on", or after a horse and "off", as a horse.
 
 ## Other rules
 - Each puzzle gives its own opening count, which starts at pole A, going forward, in the outer ring.
@@ -32,7 +33,8 @@ None.
 - Some horses start bolted to their poles, and some puzzles have a pole to spare.
 - A ride is refused until every horse has a pole, with `Nobody gets left behind. Still to place: Pip, Major`. It's told to its end even after a wish is broken, and leaves the arrangement as it was.
 - A horse can only be put on an empty pole, but horses named on one line may take each other's poles. If a line puts a horse on two poles, it ends on the later one.
-- In a move, "on" goes before a pole, "and" or a comma between horses, "with" in a swap, and "off" in a take. A letter after "on", or after a horse and "off", is never read as a horse, so `take pip off c` is refused.
+- In a move, "on" goes before a pole, "and" or a comma between horses, "with" in a swap, and "off" in a take.
+- A take with any lone letter right after "on", or right after an "off" that doesn't directly follow `take`, gets only `Name each horse without its pole, as in: take pip`. So `take clover off s` moves nothing, but `take off s`, `take clover off, s` and `take clover off sprout` all name Sprout.
 - Where a take or a swap expects a horse, a lone letter, in either case, is read against the puzzle in play and the board as it was before the line:
   1. If the puzzle has that pole, and no horse with that initial, it names the horse on the pole, or is refused with `Pole G is empty.`
   2. If the puzzle has both, and that horse is on that pole, it names that horse.

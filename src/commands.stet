@@ -77,9 +77,10 @@ fn parse_seats(words: [Str], example: Str = "pip a clover b") -> List<(Horse, Po
   seats
 }
 
+// A letter after "on" or "off" was meant for a pole, even if it's a slip that no pole has.
 fn parse_lifted(words: [Str]) -> List<Name> {
   for at in 1..words.size {
-    if words[at - 1] is "on" | "off" and Pole.from_name(words[at]) is not none {
+    if words[at - 1] is "on" | "off" and lone_letter(words[at]) is not none {
       fail Misread { message: "Name each horse without its pole, as in: take pip" }
     }
   }
@@ -184,8 +185,12 @@ fn parse_wish(words: [Str]) -> Wish {
 
 // What a lone letter means depends on the board, so that's left for later.
 fn parse_name(word: Str) -> Name {
-  if word.size == 1 and Letter.of(word[0].upper_ascii()) is some(letter) { return :letter(letter) }
+  if lone_letter(word) is some(letter) { return :letter(letter) }
   :horse(parse_horse(word))
+}
+
+fn lone_letter(word: Str) -> Letter? {
+  if word.size == 1 { Letter.of(word[0].upper_ascii()) } else { none }
 }
 
 // The start of a name is enough.
