@@ -466,6 +466,15 @@ test "a puzzle whose horses are all bolted is won by riding it" {
   expect game.play(["ride"]).ends_with("The horses are free!")
 }
 
+test "a semicolon may come right after make" {
+  var game = Game.new(1)
+  expect game.play(["make;"]) == game.play(["make"])
+  expect game.play(["make; poles 4; horses clover pip major"])
+    .starts_with("Your own puzzle\nIt has 4 winning arrangements.\n")
+  expect game.play(["MAKE;;poles 3;horses c p m;count 1;"])
+    .starts_with("Your own puzzle\nIt has 1 winning arrangement.\n")
+}
+
 test "the make that help shows is accepted" {
   example = help.lines().first_where(line => line.contains("make poles")) else panic("it has one")
   expect Game.new(1).play([example]).starts_with("Your own puzzle")
