@@ -1,4 +1,5 @@
 import random
+import ./samples
 
 test parse {
   "put Clover on B"         => :put([(:clover, :b)])
@@ -180,6 +181,16 @@ test "the parts of a make come in any order, and its names are read as in a put"
     " MAKE Ki after cl;bolt c on b, m on x ;Pip 2; horses c, p, k and m; count 2;; poles 6 3; .",
   )
   expect parse(line) == :make(recipe)
+}
+
+test "a make means the same with stray semicolons, however they're spaced" (seed: u64) {
+  var rng = random.new(seed)
+  recipe = samples.random_recipe(edit rng)
+  separators = [";", "; ", " ;", " ; ", ";;", "; ;\t"]
+  parts = samples.make_line(recipe, edit rng).trim_prefix("make ").split_text("; ").list()
+  var line = "make"
+  for part in parts + [""] { line.add("{separators[rng.below(separators.size)]}{part}") }
+  expect (line, understood(line)) == (line, :make(recipe))
 }
 
 test "a make needs only its poles and horses" {
