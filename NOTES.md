@@ -48,7 +48,7 @@ None.
 - A made puzzle's wishes are, in order: each listed foal follows its mother if she's listed (Pip, Button, Sprout, Acorn), then the typed wishes, then Major leaves last. A wish that's typed twice is listed twice.
 - In a `make`, "and" or a comma may go between the horses that are listed or bolted, and "on" before a bolt's pole.
 - A `make` is refused, with a reason that's true of the line, if it breaks the forms in README.md, repeats a part other than a wish, lists or bolts a horse twice, names a horse or pole that its puzzle lacks, or can't give each horse its own pole. Otherwise, if over eight poles have no bolted horse, it gets `Bolt more horses: at most 8 poles can be free.` Otherwise, if nothing wins, it gets `No arrangement meets all those wishes.`
-- An empty part of a `make` is skipped, so a stray semicolon doesn't break its form.
+- An empty part of a `make` is skipped, so a stray semicolon doesn't break its form, even right after `make`.
 - A wish that could never be met, such as `pip 9` among five horses or `pip after pip`, isn't a broken form, so it gets `No arrangement meets all those wishes.` But `pip 0` is one, since places start at 1.
 - Two arrangements differ if any horse is on a different pole, even if the horses leave in the same order.
 - A deal with missing or wrong numbers gets `Deal 5 to 12 horses, with a number from 1 to 999, as in: deal 7 41`

@@ -46,7 +46,7 @@ pub fn parse(typed: Str) -> Command {
     ["hint"] => :hint
     ["puzzles"] | ["puzzle"] => :list_puzzles
     ["puzzle", number] => :open(parse_level(number))
-    ["make", ..] => :make(parse_recipe(plain.trim().trim_prefix("make")))
+    [first, ..] if first.cut(';').0 == "make" => :make(parse_recipe(plain.trim_prefix("make")))
     ["deal", ..] => :deal(parse_deal(words[1..]))
     ["count", ..] => :set_opening(parse_opening(words[1..]))
     ["next"] => :next
