@@ -539,6 +539,19 @@ test "a deal opens bare, is won by its hints, and leads to the next" (deal: Deal
     }
 }
 
+test "a pasted line's no-break and wide spaces are answered as ordinary ones" {
+  var pasted = Game.new(1), typed = Game.new(1)
+  for (line, ordinary) in [
+    ("deal\u{a0}7\u{a0}41", "deal 7 41"),
+    ("\u{3000}Put\u{2009}Flint\u{202f}on\u{205f}F\u{a0}.\u{a0}", "Put Flint on F"),
+    ("\u{a0}", "look"),
+    ("make\u{a0}poles\u{2000}4;\u{200a}horses c,\u{a0}p\u{a0}m", "make poles 4; horses c p m"),
+    ("go\u{a0}home", "go home"),
+  ] {
+    expect pasted.play([line]) == typed.play([ordinary])
+  }
+}
+
 test "deal 999 is the last, and stays in play" {
   var game = Game.new(1)
   expect game.play(["deal 5 998", "next"]).starts_with("Deal 999 with 5 horses\n")
