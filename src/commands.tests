@@ -249,3 +249,28 @@ test "a complaint is short, and repeats no control character" (line: Text) {
   expect message.char_count() <= 80
   expect not message.contains("\u{1b}")
 }
+
+const pasted_spaces = "\u{a0}\u{2000}\u{2001}\u{2002}\u{2003}\u{2004}\u{2005}\u{2006}\u{2007}"
+  + "\u{2008}\u{2009}\u{200a}\u{202f}\u{205f}\u{3000}"
+
+test "a pasted space is read, and quoted, as an ordinary one wherever it is" (seed: u64) {
+  var rng = random.new(seed)
+  for space in pasted_spaces.chars {
+    line = samples.jumbled_line(edit rng)
+    at = rng.between(0, line.size)
+    typed = " {line[..at]} {line[at..]} "
+    pasted = typed.replace(" ", "{space}")
+    expect (typed, understood(pasted)) == (typed, understood(typed))
+    expect complaint(pasted) == complaint(typed)
+  }
+}
+
+test "words are separated by ASCII's white space, the pasted spaces and nothing else" {
+  var spaces = ""
+  for code in 0..=0xffff {
+    character = Char.of(u32(code)) else continue
+    if understood("puzzle{character}4") is not none { spaces.push_char(character) }
+  }
+
+  expect spaces == "\t\n\u{c}\r {pasted_spaces}"
+}

@@ -73,3 +73,32 @@ pub fn make_line(recipe: Recipe, edit rng: random.Rng) -> Text {
   for part in others { parts.insert(rng.between(0, parts.size), part) }
   "make {parts.join("; ")}"
 }
+
+// A line of any kind, with up to three words added or replaced. Most of these are refused.
+pub fn jumbled_line(edit rng: random.Rng) -> Text {
+  lines = [
+    "put Clover on B and pip a .",
+    "c b , p a",
+    "take pip off , c",
+    "take off a and b",
+    "swap pip with c",
+    "puzzle 4",
+    "deal 7 41",
+    "count 3",
+    "ride",
+    "make poles 4 ; horses c , p and m ; bolt m on a , p c ; pip after c ; pip 2",
+  ]
+  strays = ", , , and and ; ; . on off with after make take horses Pip q A 3 zebra".words().list()
+  var words = lines[rng.below(lines.size)].words().list()
+  for _ in 0..rng.below(4) {
+    stray = strays[rng.below(strays.size)]
+    if rng.chance(0.5) {
+      words[rng.below(words.size)] = stray
+    } else {
+      words.insert(rng.between(0, words.size), stray)
+    }
+  }
+
+  line = words.join(" ")
+  if rng.chance(0.5) { line.replace(" ,", ",").replace(" ;", ";") } else { line }
+}
