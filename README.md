@@ -30,6 +30,10 @@ horses on A and B. If a horse in the puzzle has that initial, and isn't on that 
 won't guess: `B could be Button or pole B. Type the horse's name.` A letter that isn't one of the
 puzzle's poles is an initial, and two or more letters of a name always mean the horse.
 
+You can paste a line from a chat or a web page. Each of U+00A0 (the no-break space), U+2000 to
+U+200A, U+202F, U+205F and U+3000 counts as an ordinary space, anywhere in any line. No other
+character outside ASCII does, so a line with a zero-width space, U+200B, is refused.
+
 ## Dealing a puzzle
 `deal 7 41` opens the 41st puzzle with seven horses, and `deal 7` means `deal 7 1`. There are 999
 deals for each size from 5 to 12 horses, and `next` opens the following one. A deal is the same for

@@ -32,7 +32,8 @@ pub data Misread { message: Text }
 fn is_filler(word: Str) -> Bool { word is "on" | "off" | "and" | "with" }
 
 pub fn parse(typed: Str) -> Command {
-  line = typed.trim().trim_suffix(".").trim()  // A hint that's pasted in ends with a period.
+  spaced = with_ordinary_spaces(typed)
+  line = spaced.trim().trim_suffix(".").trim()  // A hint that's pasted in ends with a period.
   plain = line.lower_ascii().replace(",", " and ")
   words = plain.words().list()
   match words {
@@ -55,6 +56,20 @@ pub fn parse(typed: Str) -> Command {
     [first, ..] if find_horse(first) is not none => :put(parse_seats(words))
     else => fail Misread { message: "I don't understand {quoted(line)}. Try: help" }
   }
+}
+
+// A line that's pasted from a chat or a web page may have spaces that only look ordinary.
+fn with_ordinary_spaces(typed: Str) -> Text {
+  if typed.is_ascii() { return typed }
+  var line = ""
+  for character in typed.chars {
+    line.push_char(match character {
+      '\u{a0}' | '\u{2000}'..='\u{200a}' | '\u{202f}' | '\u{205f}' | '\u{3000}' => ' '
+      else => character
+    })
+  }
+
+  line
 }
 
 // "On" may come before a pole, and "and" before a horse.

@@ -23,6 +23,11 @@ expect_text 'Every wish came true.'
   "$PROGRAM" > out
 [ "$(grep -c 'To place: Clover 1, Pip 2, Major 2' out)" = 2 ]
 
+# A very long line whose spaces are all no-break ones.
+{ printf 'pip a\ntake'; yes "$(printf '\302\240pip')" | head -n 1000000 | tr -d '\n'; } |
+  "$PROGRAM" > out
+[ "$(grep -c 'To place: Clover 1, Pip 2, Major 2' out)" = 2 ]
+
 # Bytes that aren't text, and a very long line, are answered like any other mistake.
 { printf '\377\000\n'; head -c 10000000 /dev/zero | tr '\0' x; printf '\nquit\n'; } | "$PROGRAM" > out
 [ "$(grep -ac "I don't understand" out)" = 2 ]
