@@ -172,6 +172,31 @@ test "two horses that are sent to one empty pole aren't told that it's taken" {
     == "Pip and Clover can't both go on pole A.\nNone of them was moved."
 }
 
+test "a correction on one line works in any order" {
+  line = each("clover a clover b pip a", "clover a pip a clover b", "pip a clover a clover b")
+  expect Game.new(1).seats_after(line) == "Pip Clover _"
+}
+
+test "a horse's earlier pole may hold another horse, even a bolted one, which stays there" {
+  var game = Game.new(4)
+  expect game.seats_after("clover b clover a") == "Clover Pip _ _ _"
+  expect game.seats_after("rosie a rosie c") == "Clover Pip Rosie _ _"
+}
+
+test "a corrected line is still refused for a last pole that's taken, or any that's missing" {
+  (line, reason) = each(
+    ("clover a pip b clover b", "Pip and Clover can't both go on pole B."),
+    ("clover a pip a clover a", "Clover and Pip can't both go on pole A."),
+    ("clover a clover b pip a clover a", "Pip and Clover can't both go on pole A."),
+    ("pip a pip c", "Pole C isn't empty: Major is on it."),
+    ("clover h clover a", "This carousel has no pole H."),
+    ("kite h kite a", "Kite isn't in this puzzle."),
+  )
+  var game = Game.new(1)
+  expect game.play(["major c", line]) == "{reason}\nNone of them was moved."
+  expect game.seats() == "_ _ Major"
+}
+
 test "a hint speaks of the horses as they're placed, and moves none" {
   var game = Game.new(1)
   expect game.play(["major c", "hint"]) == "Hint: so far so good. Put Clover on B."
