@@ -155,14 +155,33 @@ spec fn is_true_of(reason: Refusal, board: Board) -> Bool {
   }
 }
 
-// Whether each named horse is on a pole that was named for it, and every other is where it was.
+// Whether this is the last pole that the line gives the horse.
+spec fn ends_on(seats: [(Horse, Pole)], horse: Horse, pole: Pole) -> Bool {
+  any at in 0..seats.size {
+    seats[at] == (horse, pole) and every later in at + 1..seats.size { seats[later].0 != horse }
+  }
+}
+
+// Whether the line names only loose horses and this carousel's poles, and would leave no two horses
+// on one pole.
+spec fn can_place(seats: [(Horse, Pole)], board: Board) -> Bool {
+  (every seat in seats { board.is_loose(seat.0) and board.puzzle.poles.has(seat.1) })
+    and every (horse, pole) in seats {
+      if ends_on(seats, horse, pole) {
+        (every other: Horse { other == horse or not ends_on(seats, other, pole) })
+          and if board.seating.get(pole) is some(holder) { seats.any(seat => seat.0 == holder) }
+      }
+    }
+}
+
+// Whether each named horse is on the last pole that it was given, and every other is where it was.
 spec fn has_placed(seats: [(Horse, Pole)], before: Board, after: Board) -> Bool {
   (every seat in seats { after.is_placed(seat.0) })
     and (every pole, horse in before.seating {
       seats.any(seat => seat.0 == horse) or after.seating.get(pole) == horse
     })
     and every pole, horse in after.seating {
-      seats.has((horse, pole))
+      ends_on(seats, horse, pole)
         or (before.seating.get(pole) == horse and not seats.any(seat => seat.0 == horse))
     }
 }
@@ -205,10 +224,13 @@ fn Game.obey(edit self, command: Command) -> List<Text> {
   claim if fails Refusal(reason) { is_true_of(reason, @board) }
   claim if fails Flaw(flaw) { command is :make(recipe) and recipe.has_flaw(flaw) }
   claim if fails :same_pole(pole, first, second) {
-    command is :put(seats) and seats.has((first, pole)) and seats.has((second, pole))
+    command is :put(seats) and ends_on(seats, first, pole) and ends_on(seats, second, pole)
   }
 
   claim @is_scored_from(old self, command is :ride)
+
+  // A put is judged by where its horses would end.
+  claim if command is :put(seats) { succeeds == can_place(seats, old @board) }
 
   // A line that puts, takes or swaps horses moves all that it names, and no others.
   claim if succeeds and command is :put(seats) { has_placed(seats, old @board, @board) }
@@ -272,10 +294,11 @@ fn Game.obey(edit self, command: Command) -> List<Text> {
 
 // The named horses all step off first, so that they can take each other's poles.
 fn with_placed(take board: Board, seats: [(Horse, Pole)]) -> Board {
+  claim succeeds == can_place(seats, old board)
   claim if succeeds { has_placed(seats, old board, result) }
   claim if fails reason { is_true_of(reason, old board) }
   claim if fails :same_pole(pole, first, second) {
-    seats.has((first, pole)) and seats.has((second, pole))
+    ends_on(seats, first, pole) and ends_on(seats, second, pole)
   }
 
   for at, (horse, _) in seats {

@@ -88,9 +88,10 @@ fn is_loose(puzzle: Puzzle, horse: Horse) -> Bool {
 // Each of these moves returns none if it's refused.
 pub fn put(puzzle: Puzzle, seating: Seating, seats: [(Horse, Pole)]) -> Seating? {
   var next = seating.filter((_, horse) => not seats.any(seat => seat.0 == horse))
-  for (horse, pole) in seats {
-    next.retain((_, other) => other != horse)
-    if not is_loose(puzzle, horse) or not puzzle.poles.has(pole) or next.has(pole) { return none }
+  for at, (horse, pole) in seats {
+    if not is_loose(puzzle, horse) or not puzzle.poles.has(pole) { return none }
+    if seats[at + 1..].any(later => later.0 == horse) { continue }
+    if next.has(pole) { return none }
     next[pole] = horse
   }
 
