@@ -20,6 +20,7 @@ None.
 14. Changing the count moves no horse, and a refused `count` changes nothing.
 15. After I've changed its count, opening one of the ten or a deal again gives me the original, with its own count.
 16. A take never reads the letter after "on", or after a horse and "off", as a horse.
+17. When a put is accepted, each horse that it names ends on the last pole that I gave it, and no other horse moves.
 
 ## Other rules
 - Each puzzle gives its own opening count, which starts at pole A, going forward, in the outer ring.
@@ -32,7 +33,8 @@ None.
 - Besides the foals' and the leader's wishes, a horse may wish to leave in a given place, or at any time after another.
 - Some horses start bolted to their poles, and some puzzles have a pole to spare.
 - A ride is refused until every horse has a pole, with `Nobody gets left behind. Still to place: Pip, Major`. It's told to its end even after a wish is broken, and leaves the arrangement as it was.
-- A horse can only be put on an empty pole, but horses named on one line may take each other's poles. If a line puts a horse on two poles, it ends on the later one.
+- A horse can only be put on an empty pole, but horses named on one line may take each other's poles.
+- If a line puts a horse on several poles, only the last has to be free. An earlier one may be named for another horse, or hold one, even a bolted one, but has to be on this carousel. Two horses that would end on one pole get `Clover and Pip can't both go on pole A.` None of this applies to the bolts of a `make`.
 - In a move, "on" goes before a pole, "and" or a comma between horses, "with" in a swap, and "off" in a take.
 - A take with any lone letter right after "on", or right after an "off" that doesn't directly follow `take`, gets only `Name each horse without its pole, as in: take pip`. So `take clover off s` moves nothing, but `take off s`, `take clover off, s` and `take clover off sprout` all name Sprout.
 - Where a take or a swap expects a horse, a lone letter, in either case, is read against the puzzle in play and the board as it was before the line:

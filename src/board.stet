@@ -108,6 +108,13 @@ pub fn Board.put(edit self, horse: Horse, pole: Pole) {
   @seating[pole] = horse
 }
 
+// Takes a horse past a pole, which needn't be empty, and leaves it waiting.
+pub fn Board.pass(edit self, horse: Horse, pole: Pole) {
+  from = @find_movable(horse)
+  if not @puzzle.poles.has(pole) { fail Refusal.no_such_pole(pole) }
+  if from is some(old_pole) { @seating.swap_remove(old_pole) }
+}
+
 // Takes a horse off its pole.
 pub fn Board.lift(edit self, horse: Horse) {
   claim succeeds == (old self).can_lift(horse)

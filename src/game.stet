@@ -292,7 +292,8 @@ fn Game.obey(edit self, command: Command) -> List<Text> {
   telling.scene(@board)
 }
 
-// The named horses all step off first, so that they can take each other's poles.
+// The named horses all step off first, so that they can take each other's poles. Each stops only on
+// the last pole that it's given, and passes any others.
 fn with_placed(take board: Board, seats: [(Horse, Pole)]) -> Board {
   claim succeeds == can_place(seats, old board)
   claim if succeeds { has_placed(seats, old board, result) }
@@ -311,16 +312,29 @@ fn with_placed(take board: Board, seats: [(Horse, Pole)]) -> Board {
     if board.pole_of(horse) is not none { board.lift(horse) }
   }
 
+  last_poles = last_pole_of_each(seats)
   for at, (horse, pole) in seats {
     invariant identical(board.puzzle, (old board).puzzle)
-    invariant every seat in seats[..at] { board.is_placed(seat.0) }
+    invariant every seat in seats[..at] {
+      (old board).is_loose(seat.0) and board.puzzle.poles.has(seat.1)
+    }
+
+    invariant every seat in seats[..at] {
+      board.is_placed(seat.0) or any later in at..seats.size { seats[later].0 == seat.0 }
+    }
+
     invariant every taken, other in (old board).seating {
       seats.any(seat => seat.0 == other) or board.seating.get(taken) == other
     }
 
     invariant every taken, other in board.seating {
-      seats.has((other, taken))
+      ends_on(seats, other, taken)
         or ((old board).seating.get(taken) == other and not seats.any(seat => seat.0 == other))
+    }
+
+    if last_poles.get(horse) != pole {
+      board.pass(horse, pole)
+      continue
     }
 
     board.put(horse, pole) catch :occupied(_, other) {
@@ -331,6 +345,25 @@ fn with_placed(take board: Board, seats: [(Horse, Pole)]) -> Board {
   }
 
   board
+}
+
+fn last_pole_of_each(seats: [(Horse, Pole)]) -> Map<Horse, Pole> {
+  claim every horse: Horse {
+    every pole: Pole { (result.get(horse) == pole) == ends_on(seats, horse, pole) }
+  }
+
+  var last_poles = Map<Horse, Pole>()
+  for at, (horse, pole) in seats {
+    invariant every named: Horse {
+      every last: Pole {
+        (last_poles.get(named) == last) == ends_on(seats[..at], named, last)
+      }
+    }
+
+    last_poles[horse] = pole
+  }
+
+  last_poles
 }
 
 fn with_lifted_named(board: Board, names: [Name]) -> Board {

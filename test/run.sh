@@ -23,6 +23,11 @@ expect_text 'Every wish came true.'
   "$PROGRAM" > out
 [ "$(grep -c 'To place: Clover 1, Pip 2, Major 2' out)" = 2 ]
 
+# A very long put, in which each horse's last pole is far from its first.
+{ yes 'clover a' | head -n 500000; yes 'pip a' | head -n 500000; echo 'clover b'; } | tr '\n' ' ' |
+  timeout 10 "$PROGRAM" > out
+expect_text 'A Pip        B Clover'
+
 # A very long line whose spaces are all no-break ones.
 { printf 'pip a\ntake'; yes "$(printf '\302\240pip')" | head -n 1000000 | tr -d '\n'; } |
   "$PROGRAM" > out
