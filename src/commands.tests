@@ -218,6 +218,20 @@ test "a make that breaks a form is told which" {
   }
 }
 
+test "a stray comma in a make is quoted as a comma, and a stray and as and" {
+  stray = each(",", "and")
+  expect complaint("make {stray} poles 4; horses c p m")
+    == "No part can begin with \"{stray}\". Try: help"
+  for wish in ["pip after {stray}", "{stray} after pip"] {
+    expect complaint("make poles 4; horses c, p and m; {wish}") == "No horse is called \"{stray}\"."
+  }
+}
+
+test "a comma right after make is refused, and one after the last horse isn't" {
+  expect complaint("make, poles 4; horses c p m") == "No part can begin with \",\". Try: help"
+  expect parse("make poles 4; horses c, p and m,") == parse("make poles 4; horses c p m")
+}
+
 test "a count's number is read as in a make" {
   number = each("3", "03", "+3", "-0", "", "10", "-1", "b", "2 3", "2,", "99999999999999999999")
   make = "make poles 3; horses c p m; count {number}"
