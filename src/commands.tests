@@ -264,6 +264,15 @@ test "a complaint is short, and repeats no control character" (line: Text) {
   expect not message.contains("\u{1b}")
 }
 
+test "a comma is accepted just where and is, and means the same" (seed: u64) {
+  var rng = random.new(seed)
+  for _ in 0..100 {
+    line = samples.jumbled_line(edit rng)
+    expect (line, understood(line)) == (line, understood(line.replace(",", " and ")))
+    expect (line, understood(line)) == (line, understood(line.replace("and", ",")))
+  }
+}
+
 const pasted_spaces = "\u{a0}\u{2000}\u{2001}\u{2002}\u{2003}\u{2004}\u{2005}\u{2006}\u{2007}"
   + "\u{2008}\u{2009}\u{200a}\u{202f}\u{205f}\u{3000}"
 

@@ -160,6 +160,24 @@ test "a refused line says why, and none of it is done" {
   expect game.board.seating == Map.of_pairs([(Pole.a, Horse.pip), (:e, :major)])
 }
 
+// A quote may differ from the line in its capitals and spacing.
+fn squeezed(text: Str) -> Text { text.lower_ascii().replace(" ", "") }
+
+test "a refusal quotes only what was typed" (seed: u64) {
+  var rng = random.new(seed)
+  for _ in 0..100 {
+    line = samples.jumbled_line(edit rng)
+    answer = Game.new(1).play([line])
+    [_, quote, _] = answer.split('"').list() else {
+      expect not answer.contains("\"")
+      continue
+    }
+
+    is_typed = squeezed(line).contains(squeezed(quote.trim_suffix("...")))
+    expect (line, quote, is_typed) == (line, quote, true)
+  }
+}
+
 test "a long list of horses that are still to place is wrapped under its first name" {
   expect Game.new(10).play(["ride"]) == """
     Nobody gets left behind. Still to place: Clover, Dahlia, Rosie, Juniper,

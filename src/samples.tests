@@ -87,6 +87,7 @@ pub fn jumbled_line(edit rng: random.Rng) -> Text {
     "count 3",
     "ride",
     "make poles 4 ; horses c , p and m ; bolt m on a , p c ; pip after c ; pip 2",
+    "make c after p ; p 2 ; poles 3 ; horses c p m",
   ]
   strays = ", , , and and ; ; . on off with after make take horses Pip q A 3 zebra".words().list()
   var words = lines[rng.below(lines.size)].words().list()
