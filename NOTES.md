@@ -21,6 +21,7 @@ None.
 15. After I've changed its count, opening one of the ten or a deal again gives me the original, with its own count.
 16. A take never reads the letter after "on", or after a horse and "off", as a horse.
 17. When a put is accepted, each horse that it names ends on the last pole that I gave it, and no other horse moves.
+18. A refusal quotes only what I typed, apart from capitals, spacing, characters that can't be printed, and being cut short.
 
 ## Other rules
 - Each puzzle gives its own opening count, which starts at pole A, going forward, in the outer ring.

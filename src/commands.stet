@@ -29,12 +29,15 @@ pub data Misread { message: Text }
 
 // Each of these is only skipped where it can't change the meaning, since a letter such as C may be
 // a horse or a pole.
-fn is_filler(word: Str) -> Bool { word is "on" | "off" | "and" | "with" }
+fn is_filler(word: Str) -> Bool { is_and(word) or word is "on" | "off" | "with" }
+
+// A comma means "and", but stays a word of its own, so that a complaint can quote it.
+fn is_and(word: Str) -> Bool { word is "and" | "," }
 
 pub fn parse(typed: Str) -> Command {
   spaced = with_ordinary_spaces(typed)
   line = spaced.trim().trim_suffix(".").trim()  // A hint that's pasted in ends with a period.
-  plain = line.lower_ascii().replace(",", " and ")
+  plain = line.lower_ascii().replace(",", " , ")
   words = plain.words().list()
   match words {
     [] | ["look"] => :look
@@ -76,8 +79,8 @@ fn with_ordinary_spaces(typed: Str) -> Text {
 fn parse_seats(words: [Str], example: Str = "pip a clover b") -> List<(Horse, Pole)> {
   var names = List<Str>()
   for word in words {
-    filler = if names.size % 2 == 1 { "on" } else { "and" }
-    if word != filler { names.push(word) }
+    is_skipped = if names.size % 2 == 1 { word == "on" } else { is_and(word) }
+    if not is_skipped { names.push(word) }
   }
 
   if names.is_empty() or names.size % 2 == 1 or names.any(name => is_filler(name)) {
@@ -109,7 +112,7 @@ fn parse_lifted(words: [Str]) -> List<Name> {
 }
 
 fn parse_swap(words: [Str]) -> Command {
-  [first, second] = words.filter(word => word is not "and" | "with")
+  [first, second] = words.filter(word => not is_and(word) and word != "with")
     else fail Misread { message: "Name two horses to swap, as in: swap pip clover" }
   :swap(parse_name(first), parse_name(second))
 }
@@ -122,7 +125,8 @@ fn parse_recipe(line: Str) -> Recipe {
     first = words.first() else continue
     match first {
       "poles" => poles = parse_pole_counts(words[1..])
-      "horses" => horses = words[1..].filter(word => word != "and").map(word => parse_horse(word))
+      "horses" =>
+        horses = words[1..].filter(word => not is_and(word)).map(word => parse_horse(word))
       "count" => opening = parse_opening(words[1..])
       "bolt" => bolts = parse_seats(words[1..], example: "bolt major a pip c")
       else => {
