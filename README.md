@@ -25,10 +25,14 @@ ignored, so you can paste a hint's `Put Clover on B.` Here's a first try that go
     But Pip ran off without Clover.
     They creep back to their poles. Try again, or ask for a hint.
 
+You can correct yourself on one line, as in `clover a pip a clover b`. A horse ends on the last pole
+that you give it, and only that one has to be free.
+
 In `take` and `swap`, a pole's letter names the horse on that pole, so `swap a b` exchanges the
 horses on A and B. If a horse in the puzzle has that initial, and isn't on that very pole, the game
 won't guess: `B could be Button or pole B. Type the horse's name.` A letter that isn't one of the
-puzzle's poles is an initial, and two or more letters of a name always mean the horse.
+puzzle's poles is an initial, and two or more letters of a name always mean the horse. A take that
+gives a pole as well, as `take clover off a` does, moves nothing, whatever the letter is.
 
 You can paste a line from a chat or a web page. Each of U+00A0 (the no-break space), U+2000 to
 U+200A, U+202F, U+205F and U+3000 counts as an ordinary space, anywhere in any line. No other
@@ -84,8 +88,11 @@ understood: reading what you type, and putting the answer into words, are only t
   winning a made or dealt puzzle never marks one.
 - **The moves.** No horse is ever on two poles, and a bolted horse never moves. A put, a take or a
   swap that's accepted moves the horses that it names as it says, and no others. That every legal
-  move is accepted, and that `clear` takes off all but the bolted horses, is proved of the board's
-  single moves, but only tested of your commands.
+  take or swap is accepted, and that `clear` takes off all but the bolted horses, is proved of the
+  board's single moves, but only tested of your commands.
+- **A put** leaves each horse that it names on the last pole that you gave it. It's accepted exactly
+  when its horses are in the puzzle and aren't bolted, all its poles are on the carousel, and no two
+  horses would end on one pole.
 - **Lone letters.** A take or a swap never moves a horse on a letter that could mean a different
   horse or pole of the puzzle. A letter that leaves no doubt is read as its horse, if that can move.
 - **Refusals.** A refused command changes nothing, and nor does a line that the game can't read. The
@@ -123,9 +130,12 @@ src/wishes.stet. They don't rule out a crash.
   with many solutions, and each one is judged by the model.
 - Reading commands. Random moves are written in many ways, and each has to be read as it was meant,
   or refused. That includes telling a lone letter from a name, and dropping a final period.
-- That a legal put, take or swap is accepted when it's typed, that a horse sent to two poles ends on
-  the later one, and that `clear` runs that move. Random typed moves are compared with the model's,
-  and so is every letter, on random boards.
+- That a take never reads a letter after "on", or after a horse and "off", as a horse. Takes of up to
+  four words are tried in every order, with each letter.
+- That the pasted spaces count as ordinary ones, that a comma counts as "and", and that a refusal
+  quotes only what you typed. Each is tried on jumbled lines.
+- That a legal take or swap is accepted when it's typed, and that `clear` runs that move. Random
+  typed moves are compared with the model's, and so is every letter, on random boards.
 - Which true reason a refused letter gets, and that it's the leftmost letter's.
 - That typing a hint's sentence makes its move, for each loose horse and free pole of each puzzle.
 - Reading a make or a deal, and which foals get a wish. Random makes, sound or not, are compared with
