@@ -1,27 +1,21 @@
 # Notes
 
-## Open questions about the spec
-None.
-
 ## Rules that must always hold
 1. Every horse on the carousel leaves exactly once.
 2. Counting skips empty poles: exactly as many remaining horses go by as the last one's number says.
 3. Any arrangement that meets all the stated wishes wins, and no other does.
 4. When I lose, I'm shown a wish that my escape really broke, and none was broken sooner.
-5. A hint keeps the horses that I've placed whenever some solution keeps them, and following hints always wins.
-6. Every puzzle can be solved.
-7. No horse is on two poles, a bolted horse never moves, and a line that's refused changes nothing and gives a reason that's true of the board that I see. A move never shifts a horse that I didn't name.
-8. A puzzle is marked solved by a winning ride of it, and by nothing else.
-9. A take or a swap never moves a horse on a letter that could mean a different horse or pole of this puzzle.
-10. When a hint tells me to put or take a horse, typing that sentence as it's printed makes that move.
-11. Every made or dealt puzzle that opens can be solved, and has exactly as many winning arrangements as it says.
-12. A deal is the same puzzle in every run, whatever was played before.
-13. A refused make or deal changes nothing, and winning a made or dealt puzzle never marks one of the ten solved.
-14. Changing the count moves no horse, and a refused `count` changes nothing.
-15. After I've changed its count, opening one of the ten or a deal again gives me the original, with its own count.
-16. A take never reads the letter after "on", or after a horse and "off", as a horse.
-17. When a put is accepted, each horse that it names ends on the last pole that I gave it, and no other horse moves.
-18. A refusal quotes only what I typed, apart from capitals, spacing, characters that can't be printed, and being cut short.
+5. One of the ten is marked solved by a winning ride of it, and by nothing else, so never by winning a made or dealt puzzle.
+6. Every puzzle that opens can be solved, and a made or dealt one has exactly as many winning arrangements as it says.
+7. A deal is the same puzzle in every run, whatever was played before.
+8. Changing the count moves no horse, and opening one of the ten or a deal again gives me the original, with its own count.
+9. No horse is on two poles, a bolted horse never moves, and a move never shifts a horse that I didn't name.
+10. When a put is accepted, each horse that it names ends on the last pole that I gave it.
+11. A take or a swap never moves a horse on a letter that could mean a different horse or pole of this puzzle. A take never reads the letter after "on", or after a horse and "off", as a horse.
+12. A line that's refused, whether it's a move, a `make`, a `deal`, a `count` or anything else, changes nothing. Its reason is true of the board that I see, or of the line that I typed.
+13. A refusal quotes only what I typed, apart from capitals, spacing, characters that can't be printed, and being cut short.
+14. A hint keeps the horses that I've placed whenever some solution keeps them, and following hints always wins.
+15. When a hint tells me to put or take a horse, typing that sentence as it's printed makes that move.
 
 ## Other rules
 - Each puzzle gives its own opening count, which starts at pole A, going forward, in the outer ring.
