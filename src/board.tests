@@ -1,7 +1,5 @@
 fn sample() -> Board {
   Board.new(Puzzle {
-    title: "Sample",
-    story: "",
     poles: [:a, :b, :c, :d],
     horses: [:major, :clover, :pip],
     bolted: Map.of_pairs([(Pole.a, Horse.major)]),

@@ -142,9 +142,9 @@ test complaint {
 }
 
 // Every list of up to this many of the words, with repeats.
-fn wordings(words: [Text], longest: Int) -> List<List<Text>> {
+fn word_lists(words: [Text], longest: Int) -> List<List<Text>> {
   if longest == 0 { return [[]] }
-  shorter = wordings(words, longest - 1)
+  shorter = word_lists(words, longest - 1)
   [List<Text>()] + words.flat_map(first => shorter.map(rest => [first] + rest))
 }
 
@@ -152,7 +152,7 @@ test "a take names just its horses, and is refused if any letter stands where a 
   letter: Letter = u8(each(65..=90))
   typed = "{Char(letter)}"
   meanings: Map<Text, Name> = Map.of_pairs([(typed, Name.letter(letter)), ("pip", :horse(:pip))])
-  for words in wordings([typed, "pip", "on", "off", "and", "with", ","], 4) {
+  for words in word_lists([typed, "pip", "on", "off", "and", "with", ","], 4) {
     line = "take {words.join(" ")}"
     rest = line.trim_prefix("take off")
     names = words.filter_map(word => meanings.get(word))

@@ -19,7 +19,7 @@ fn check_form(deal: Deal, recipe: Recipe, puzzle: Puzzle) {
 test "a deal keeps the rules, and the model finds just one winner" (deal: Deal) {
   (recipe, puzzle) = deal.draw()
   check_form(deal, recipe, puzzle)
-  expect model.winner_count(puzzle) == 1
+  expect model.winners(puzzle).size == 1
 }
 
 // The puzzle, without the order of its lists.

@@ -363,21 +363,14 @@ test "the ride that's printed is the model's, and so is its verdict" (level: Lev
   expect game.play(["puzzles"]).count(", solved") == Int(is_won)
 }
 
-// A game with most of its horses on random poles.
-fn scattered(level: Level, edit rng: random.Rng) -> Game {
-  var game = Game.new(level)
-  loose = game.board.waiting()
-  free = game.board.puzzle.poles.filter(pole => not game.board.seating.has(pole))
-  for i, pole in rng.sample(free, loose.size) {
-    if rng.chance(0.8) { game.board.put(loose[i], pole) }
-  }
-
-  game
+// One of the ten, with most of its horses on random poles.
+fn Game.partly_played(level: Level, edit rng: random.Rng) -> Game {
+  Game { ..Game.new(level), board: samples.scattered(levels.puzzle_at(level), 0.8, edit rng) }
 }
 
 test "any letter moves the horse that the model says, or nothing" (level: Level, seed: u64) {
   var rng = random.new(seed)
-  start = scattered(level, edit rng)
+  start = Game.partly_played(level, edit rng)
   (puzzle, seating) = (start.board.puzzle, start.board.seating)
   others =
     puzzle.poles.map(pole => "{pole.letter}") + puzzle.horses.map(horse => "{horse.name[..2]}")
@@ -525,7 +518,7 @@ test "the make that help shows is accepted" {
 
 test "a make is refused, or opens and is won, as the model says" (level: Level, seed: u64) {
   var rng = random.new(seed)
-  start = scattered(level, edit rng)
+  start = Game.partly_played(level, edit rng)
   for _ in 0..6 {
     recipe = samples.random_recipe(edit rng)
     var game = copy start
@@ -542,7 +535,7 @@ test "a make is refused, or opens and is won, as the model says" (level: Level, 
       continue
     }
 
-    count = model.winner_count(puzzle)
+    count = model.winners(puzzle).size
     if count == 0 {
       expect answer == "No arrangement meets all those wishes." and game == start
       continue
@@ -712,7 +705,7 @@ fn Game.check_count(edit self, opening: Count) {
   before = copy self
   answer = @play(["count {opening}"])
   puzzle = Puzzle { ..before.board.puzzle, title: "", story: "", opening }
-  count = model.winner_count(puzzle)
+  count = model.winners(puzzle).size
   if opening == before.board.puzzle.opening {
     expect self == before and answer == @play(["look"])
   } else if count == 0 {
@@ -731,7 +724,7 @@ fn Game.check_count(edit self, opening: Count) {
 test "each count of each of the ten is as the model says, and the original comes back" {
   (level, opening) = (each(1..=level_count), each(0..=9))
   var rng = random.new(u64(10 * level + opening))
-  var game = scattered(level, edit rng)
+  var game = Game.partly_played(level, edit rng)
   game.check_count(opening)
   _ = game.play(["puzzle {level}", "clear"])
   expect game == Game.new(level)

@@ -19,22 +19,18 @@ test hint_for {
   [(:d, :clover), (:a, :major)]             => :lift(:clover, 2)
 }
 
-// Puts some or all of the loose horses on poles at random.
-fn scattered(puzzle: Puzzle, seed: u64) -> Board {
-  var board = Board.new(puzzle), rng = random.new(seed)
-  loose = board.waiting()
-  free = board.puzzle.poles.filter(pole => not board.seating.has(pole))
-  size = rng.between(0, loose.size)
-  poles = rng.sample(free, size)
-  for i, horse in rng.sample(loose, size) { board.put(horse, poles[i]) }
-  board
+// Any number of the loose horses is as likely to be placed as any other.
+fn random_start(puzzle: Puzzle, seed: u64) -> Board {
+  var rng = random.new(seed)
+  chance = rng.float()
+  samples.scattered(puzzle, chance, edit rng)
 }
 
 test "following hints wins from any start, and lifts only as many as the first one said" (
   level: Level,
   seed: u64,
 ) {
-  var board = scattered(levels.puzzle_at(level), seed)
+  var board = random_start(levels.puzzle_at(level), seed)
   solutions = solver.solutions(board.puzzle)
   to_move = if next_hint(board.seating, solutions) is :lift(_, count) { count } else { 0 }
   for left in reverse 1..=to_move {
@@ -90,26 +86,20 @@ fn moved(placed: Seating, winner: Seating) -> Int {
   placed.count((pole, horse) => winner.get(pole) != horse)
 }
 
-fn model_winners(puzzle: Puzzle) -> List<Seating> {
-  model.arrangements(puzzle).filter(seating => model.wins(puzzle, seating))
-}
-
 test "where several solutions compete, hints lead to a nearest one" (seed: u64, start: u64) {
   var puzzle = samples.random_puzzle(seed)
-  var winners = model_winners(puzzle)
+  var winners = model.winners(puzzle)
   while winners.size < 2 {
     puzzle = Puzzle { ..puzzle, wishes: puzzle.wishes[1..] }
-    winners = model_winners(puzzle)
+    winners = model.winners(puzzle)
   }
 
-  check_each_hint(scattered(puzzle, start), winners)
-  expect following_hints_wins(scattered(puzzle, start))
+  check_each_hint(random_start(puzzle, start), winners)
+  expect following_hints_wins(random_start(puzzle, start))
 }
 
 test "so they do from every start of a puzzle with a spare pole in the other ring" {
   puzzle = Puzzle {
-    title: "",
-    story: "",
     poles: [:a, :b, :c, :d, :x],
     horses: [:rosie, :sprout, :kite, :major],
     bolted: Map.of_pairs([(Pole.b, Horse.major)]),
@@ -117,7 +107,7 @@ test "so they do from every start of a puzzle with a spare pole in the other rin
     wishes: [:follows(:sprout, :rosie), :before(:kite, :major)],
   }
 
-  winners = model_winners(puzzle)
+  winners = model.winners(puzzle)
   expect winners.size > 1
   for seating in model.arrangements(puzzle) {
     for left_off in 0..8 {

@@ -15,8 +15,7 @@ test "every puzzle has a solution, and just one order of leaving" {
 
 test "trying every arrangement finds no other solution" {
   puzzle = puzzle_at(each(1..=level_count))
-  expect model.arrangements(puzzle).count(seating => model.wins(puzzle, seating))
-    == solver.solutions(puzzle).size
+  expect model.winners(puzzle).size == solver.solutions(puzzle).size
 }
 
 test "no puzzle lists a horse or a pole twice" {

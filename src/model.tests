@@ -81,6 +81,10 @@ pub fn arrangements(puzzle: Puzzle) -> List<Seating> {
   all
 }
 
+pub fn winners(puzzle: Puzzle) -> List<Seating> {
+  arrangements(puzzle).filter(seating => wins(puzzle, seating))
+}
+
 fn is_loose(puzzle: Puzzle, horse: Horse) -> Bool {
   puzzle.horses.has(horse) and not puzzle.bolted.values().has(horse)
 }
@@ -158,8 +162,4 @@ fn named_in(wish: Wish) -> List<Horse> {
     :follows(one, two) | :before(one, two) => [one, two]
     :last(horse) | :on_turn(horse, _) => [horse]
   }
-}
-
-pub fn winner_count(puzzle: Puzzle) -> Int {
-  arrangements(puzzle).count(seating => wins(puzzle, seating))
 }

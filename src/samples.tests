@@ -1,5 +1,6 @@
-// Puzzles for tests. Unlike the game's own, most of these can be won in many ways.
+// Random inputs for tests: puzzles, boards, recipes, and lines that a player might type.
 import random
+import ./board { Board }
 import ./horses { Horse }
 import ./poles { Pole, Seating }
 import ./puzzle { Puzzle }
@@ -7,6 +8,7 @@ import ./recipe { Recipe }
 import ./wishes { Wish }
 
 // Five horses on five or six poles of either ring, with up to two bolted and up to three wishes.
+// Unlike the game's own puzzles, most of these can be won in many ways.
 pub fn random_puzzle(seed: u64) -> Puzzle {
   var rng = random.new(seed), horses = rng.sample(Horse.all, 5)
   pole_count = rng.between(5, 6)
@@ -23,7 +25,19 @@ pub fn random_puzzle(seed: u64) -> Puzzle {
     })
   }
 
-  Puzzle { title: "", story: "", poles, horses, bolted, opening: rng.below(10), wishes }
+  Puzzle { poles, horses, bolted, opening: rng.below(10), wishes }
+}
+
+// A board on which each loose horse has this chance of a pole. They're placed in any order.
+pub fn scattered(puzzle: Puzzle, chance: F64, edit rng: random.Rng) -> Board {
+  var board = Board.new(puzzle), loose = board.waiting()
+  rng.shuffle(edit loose)
+  free = puzzle.poles.filter(pole => not puzzle.bolted.has(pole))
+  for i, pole in rng.sample(free, loose.size) {
+    if rng.chance(chance) { board.put(loose[i], pole) }
+  }
+
+  board
 }
 
 // One of the items, or now and then one of the strays.

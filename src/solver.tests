@@ -3,7 +3,7 @@ import ./samples { random_puzzle }
 
 test "the solver finds the same solutions as trying every arrangement" (seed: u64) {
   puzzle = random_puzzle(seed)
-  expected = model.arrangements(puzzle).filter(seating => model.wins(puzzle, seating))
+  expected = model.winners(puzzle)
   found = solutions(puzzle)
   expect found.size == expected.size
   expect expected.all(seating => found.has(seating))
@@ -18,8 +18,6 @@ test "a solution lists its horses in the order that they leave" (seed: u64) {
 
 test "wishes that contradict each other have no solution" {
   puzzle = Puzzle {
-    title: "",
-    story: "",
     poles: [:a, :b],
     horses: [:clover, :pip],
     opening: 0,
