@@ -68,8 +68,8 @@ type Origin = level(Level) | made(winner_count: Size) | dealt(Deal)
 
 pub type Game {
   origin: Origin,
-  board: Board,
-  solved: Set<Level> = Set(),
+  pub readonly board: Board,
+  pub readonly solved: Set<Level> = Set(),
   pub readonly is_over: Bool = false,
 }
   // The puzzle that a win is counted for is the one on the board.
