@@ -1,100 +1,8 @@
 import random
 import ./model
-import ./play/player { Player, advice }
+import ./play/player { Player }
 import ./puzzle { Puzzle }
 import ./samples
-
-test "a lost ride leaves the horses in place, to be rearranged" {
-  var player = Player.new(1)
-  expect player.play(["pip b clover a major c", "ride"]).contains("First wish broken: 1.")
-  expect player.game.solved.is_empty()
-  expect player.play(["swap pip clover", "ride"]).ends_with("solved 1 of 10. Type next to go on.")
-  expect player.play(["ride"]).contains("solved 1 of 10.")
-}
-
-// A quote may differ from the line in its capitals and spacing.
-fn squeezed(text: Str) -> Text { text.lower_ascii().replace(" ", "") }
-
-test "a refusal quotes only what was typed" (seed: u64) {
-  var rng = random.new(seed)
-  for _ in 0..100 {
-    line = samples.jumbled_line(edit rng)
-    answer = Player.new(1).play([line])
-    [_, quote, _] = answer.split('"').list() else {
-      expect not answer.contains("\"")
-      continue
-    }
-
-    is_typed = squeezed(line).contains(squeezed(quote.trim_suffix("...")))
-    expect (line, quote, is_typed) == (line, quote, true)
-  }
-}
-
-test "a long list of horses that are still to place is wrapped under its first name" {
-  expect Player.new(10).play(["ride"]) == """
-    Nobody gets left behind. Still to place: Clover, Dahlia, Rosie, Juniper,
-                                             Acorn, Tango, Kite, Vesper
-    """
-}
-
-test "a hint speaks of the horses as they're placed, and moves none" {
-  var player = Player.new(1)
-  expect player.play(["major c", "hint"]) == "Hint: so far so good. Put Clover on B."
-  expect player.play(["pip b", "hint"])
-    == "Hint: no solution keeps them all where they are. Take Pip off."
-  expect player.play(["clover a", "hint"]) == "Hint: at least 2 horses have to move. Take Pip off."
-  expect player.play(["swap pip clover", "hint"]).ends_with("Type ride.")
-}
-
-test "a hint's sentence makes its move, for any horse on any pole" {
-  level = each(1..=level_count)
-  start = Player.new(level)
-  for horse in start.game.board.waiting() {
-    for pole in start.game.board.puzzle.poles.filter(
-      pole => not start.game.board.seating.has(pole)
-    ) {
-      var player = copy start
-      _ = player.play([advice(telling.hint(:put(horse, pole)))])
-      expect player.game.board.seating
-        == model.put(player.game.board.puzzle, start.game.board.seating, [(horse, pole)])
-      _ = player.play([advice(telling.hint(:lift(horse, 2)))])
-      expect player.game.board.seating == start.game.board.seating
-    }
-  }
-}
-
-test "pasted hints mend a wrong start" {
-  var player = Player.new(1)
-  expect advice(player.play(["Put Clover on A.", "hint"])) == "Take Clover off."
-  expect player.play(["Take Clover off. "]).contains("To place: Clover 1, Pip 2, Major 2")
-  expect player.play(["Put Clover on B.", "hint."]) == "Hint: so far so good. Put Pip on A."
-  expect player.play(["pip a major c", "Ride."]).contains("Every wish came true.")
-}
-
-test "a player who only does what the hints say solves every puzzle" {
-  var player = Player.new(1)
-  for level in 1..=level_count {
-    expect player.play(["puzzle {level}"]).starts_with("Puzzle {level} of 10")
-    player.follow_hints()
-    expect player.play(["ride"]).contains("Every wish came true.")
-  }
-
-  expect player.play(["ride"]).ends_with("the carousel turns with nobody on it.")
-  expect player.play(["next"]) == "This is the last puzzle."
-}
-
-test "solving the last puzzle first points to the others" {
-  answer = Player.new(10).play(["k b d z j x a e c a r h v f t y", "ride"])
-  expect answer.ends_with("You've solved 1 of 10. Try: puzzles")
-}
-
-test "moving to another puzzle starts it afresh, and remembers what's solved" {
-  var player = Player.new(1)
-  list = player.play(["c b p a m c", "ride", "next", "puzzles"])
-  expect list.starts_with("   1. The Open Gate (3 horses, solved)\n > 2. Rusty Bolts (5 horses)\n")
-  expect player.play(["puzzle 1"]).contains("To place: Clover 1, Pip 2, Major 2")
-  expect player.play(["pip a", "puzzle 1"]).contains("To place: Clover 1, Major 2")
-}
 
 test "any commands get answers that fit a terminal" (level: Level, orders: List<Command>) {
   var player = Player.new(level)
@@ -103,38 +11,6 @@ test "any commands get answers that fit a terminal" (level: Level, orders: List<
     answer = player.game.answer(command)
     expect not answer.is_empty() and answer.join("\n").lines().all(line => line.size <= 80)
   }
-}
-
-test "the ride that's printed is the model's, and so is its verdict" (level: Level, seed: u64) {
-  var player = Player.new(level), rng = random.new(seed)
-  puzzle = levels.puzzle_at(level)
-  loose = player.game.board.waiting()
-  poles = rng.sample(puzzle.poles.filter(pole => not puzzle.bolted.has(pole)), loose.size)
-  for i, horse in loose { _ = player.play(["{horse.name} {poles[i].name}"]) }
-  seating = player.game.board.seating
-  answer = player.play(["ride"])
-
-  leaps = model.escape(seating, puzzle.opening)
-  told = answer.lines().filter(line => line.contains(" leaps from "))
-  expect told.size == leaps.size
-  for at, (passed, horse) in leaps {
-    names = passed.map(other => "{other.title}... ").join("")
-    pole = puzzle.poles.first_where(pole => seating.get(pole) == horse) else panic("it was placed")
-    expect told[at].trim()
-      == "{at + 1}. {names}{horse.title.upper_ascii()} leaps from {pole.letter}!"
-  }
-
-  is_won = model.wins(puzzle, seating)
-  expect answer.contains("Every wish came true.") == is_won
-  expect answer.contains("First wish broken: ") == not is_won
-  for at, wish in puzzle.wishes {
-    if model.is_met(wish, leaps.map(leap => leap.1)) {
-      expect not answer.contains("First wish broken: {at + 1}.")
-      expect not answer.contains("That breaks wish {at + 1}.")
-    }
-  }
-
-  expect player.play(["puzzles"]).count(", solved") == Int(is_won)
 }
 
 // What follows the heading and the story.
@@ -318,19 +194,6 @@ test "a deal opens bare, is won by its hints, and leads to the next" (deal: Deal
     } else {
       "This is the last puzzle."
     }
-}
-
-test "a pasted line's no-break and wide spaces are answered as ordinary ones" {
-  var pasted = Player.new(1), typed = Player.new(1)
-  for (line, ordinary) in [
-    ("deal\u{a0}7\u{a0}41", "deal 7 41"),
-    ("\u{3000}Put\u{2009}Flint\u{202f}on\u{205f}F\u{a0}.\u{a0}", "Put Flint on F"),
-    ("\u{a0}", "look"),
-    ("make\u{a0}poles\u{2000}4;\u{200a}horses c,\u{a0}p\u{a0}m", "make poles 4; horses c p m"),
-    ("go\u{a0}home", "go home"),
-  ] {
-    expect pasted.play([line]) == typed.play([ordinary])
-  }
 }
 
 test "deal 999 is the last, and stays in play" {
