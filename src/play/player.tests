@@ -45,3 +45,8 @@ pub fn Player.follow_hints(edit self) {
 
 // The sentence of a hint that says what to do, just as it's printed.
 pub fn advice(hint: Str) -> Text { hint.cut_text(". ").1 else panic("a hint has two sentences") }
+
+// What follows the heading and the story.
+pub fn scene_in(introduction: Str) -> Text {
+  introduction.cut_text("\n\n").1 else panic("a blank line comes before the scene")
+}
