@@ -12,6 +12,8 @@ test parse {
   ""                        => :look
   "clear"                   => :clear
   "help"                    => :help
+  "?"                       => :help
+  "exit"                    => :quit
   "RIDE"                    => :ride
   "puzzle 10"               => :open(10)
   "deal 7"                  => :deal(Deal { size: 7, number: 1 })
@@ -134,6 +136,7 @@ test complaint {
   "pip off"                     => "Give each horse a pole, as in: pip a clover b"
   "swap pip"                    => "Name two horses to swap, as in: swap pip clover"
   "puzzle 0"                    => "The puzzles are numbered from 1 to 10."
+  "puzzle 11"                   => "The puzzles are numbered from 1 to 10."
   "puzzle 99999999999999999999" => "The puzzles are numbered from 1 to 10."
   "Gallop!"                     => "I don't understand \"Gallop!\". Try: help"
   "Gallop ."                    => "I don't understand \"Gallop\". Try: help"
@@ -248,6 +251,11 @@ test "only a wish may be repeated" {
   expect complaint("{line}; pip 2") == "none"
 }
 
+test "a repeated part that breaks its form is told of that first" {
+  expect complaint("make poles 4; poles 9; horses c p m")
+    == "Give 3 to 8 outer poles, and up to 4 inner ones, as in: poles 6 3"
+}
+
 test "a period is dropped only once, and only from the end" {
   line = each("ride", "puzzle 10", "Put Clover on B", "take c, pip off", "swap a with pip")
   expect parse("{line}.") == parse(line) and parse("{line} . ") == parse(line)
@@ -256,6 +264,11 @@ test "a period is dropped only once, and only from the end" {
   }
 
   expect understood("{line}..") is none and understood("{line}. .") is none
+}
+
+test "a long line is quoted only as far as its 30th byte" {
+  expect complaint("The quick brown fox jumps over the lazy dog")
+    == "I don't understand \"The quick brown fox jumps over...\". Try: help"
 }
 
 test "a complaint is short, and repeats no control character" (line: Text) {

@@ -27,6 +27,6 @@ test "the command line chooses the first puzzle" with scenarios {
   with_game(() => {
     expect run_command("10").stdout.contains("Puzzle 10 of 10")
     refused = run_command(each("0", "11", "pip"))
-    expect refused.exit_code == 2 and refused.stdout == ""
+    expect refused.exit_code == 2 and refused.stdout == "" and refused.stderr.contains("PUZZLE")
   })
 }

@@ -13,6 +13,10 @@ deals | tac | timeout 100 "$PROGRAM" | by_deal | tac > backward
 [ "$(grep -c '^Deal [0-9]* with [0-9]* horses|It has 1 winning arrangement.||' forward)" = 7992 ]
 cmp forward backward
 
+# Players share deals, so each has to stay as it is. Change this sum only if the deals are the same
+# and are just printed in a new way.
+[ "$(cksum < forward)" = '1190587796 8844412' ]
+
 # With eight free poles, a make and a hint come within a second, even when every arrangement wins.
 opens_with() {
   printf 'make %s\nember b\nhint\n' "$2" | timeout 1 "$PROGRAM" > out

@@ -21,6 +21,17 @@ test "a deal opens bare, is won by its hints, and leads to the next" (deal: Deal
     }
 }
 
+test "the last two deals are won by the same lines as ever, and add nothing to the score" {
+  var player = Player.new(1)
+  expect player.play(["deal 5"]).contains("To place: Pip 2, Button 0, Dahlia 3, Major 2\n")
+  _ = player.play(["deal 12 998", "rosie a sprout w ember h pip f clover c vesper e button b"])
+  expect player.play(["ride"]).ends_with("The horses are free!\nType next for another.")
+  expect player.play(["next", "hint"]) == "Hint: so far so good. Put Tango on A."
+  expect player.play(["acorn x tango a sprout d rosie y juniper g vesper z kite h", "ride"])
+    .ends_with("The horses are free!")
+  expect player.play(["q"]) == "The music winds down. You solved 0 of 10."
+}
+
 test "deal 999 is the last, and stays in play" {
   var player = Player.new(1)
   expect player.play(["deal 5 998", "next"]).starts_with("Deal 999 with 5 horses\n")

@@ -13,6 +13,17 @@ test "a hint speaks of the horses as they're placed, and moves none" {
   expect player.play(["swap pip clover", "hint"]).ends_with("Type ride.")
 }
 
+test "which horse a hint takes off depends on the order in which they got on and off" {
+  (line, horse) = each(
+    ("clover a pip b major c", "Clover"),
+    ("pip b clover a major c", "Pip"),
+    ("clover a pip b major c clover b clover a", "Pip"),
+    ("pip b clover a major c pip c pip b", "Clover"),
+  )
+  expect Player.new(1).play([line, "hint"])
+    == "Hint: at least 2 horses have to move. Take {horse} off."
+}
+
 test "a hint's sentence makes its move, for any horse on any pole" {
   level = each(1..=level_count)
   start = Player.new(level)

@@ -109,6 +109,7 @@ test "a refused make says why, and leaves the puzzle in play" {
     ("poles 4 3; horses c p m", "Inner pole Y needs the outer pole on its spoke."),
     ("poles 4; horses c p m pip", "Pip is listed twice."),
     ("poles 4; horses", "List at least 3 horses."),
+    ("poles 4; horses c p", "List at least 3 horses."),
     ("poles 4; horses c p k", "List Major among the horses."),
     ("poles 3; horses c p k m", "You listed more horses than poles."),
     ("poles 4; horses c p m; dahlia 1", "Dahlia isn't one of the horses that you listed."),

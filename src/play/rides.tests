@@ -19,6 +19,17 @@ test "a lost ride leaves the horses in place, to be rearranged" {
   expect player.play(["ride"]).contains("solved 1 of 10.")
 }
 
+test "a leader who leaves right after a mother breaks her foal's wish first" {
+  var player = Player.new(6)
+  expect player.play(["juniper a kite x acorn b clover d", "ride"]).ends_with("""
+    First wish broken: 2. Little Acorn wants to leave right after Mother Juniper.
+    But Major cut in between Juniper and Acorn.
+    They creep back to their poles. Try again, or ask for a hint.
+    """)
+  expect player.play(["hint"]) == "Hint: at least 2 horses have to move. Take Juniper off."
+  expect player.play(["swap juniper kite", "ride"]).ends_with("solved 1 of 10. Type next to go on.")
+}
+
 test "the ride that's printed is the model's, and so is its verdict" (level: Level, seed: u64) {
   var player = Player.new(level), rng = random.new(seed)
   puzzle = levels.puzzle_at(level)
@@ -51,9 +62,28 @@ test "the ride that's printed is the model's, and so is its verdict" (level: Lev
   expect player.play(["puzzles"]).count(", solved") == Int(is_won)
 }
 
-test "solving the last puzzle first points to the others" {
-  answer = Player.new(10).play(["k b d z j x a e c a r h v f t y", "ride"])
-  expect answer.ends_with("You've solved 1 of 10. Try: puzzles")
+test "solving the last puzzle first points to the others, and the tenth win ends the story" {
+  var player = Player.new(10)
+  expect player.play(["k b d z j x a e c a r h v f t y", "ride"])
+    .ends_with("You've solved 1 of 10. Try: puzzles")
+  _ = player.play(["puzzle 1"])
+  for at, winner in [
+    "clover b pip a major c",
+    "clover d pip a dahlia c button b",
+    "clover c pip e dahlia a ember b",
+    "clover e rosie a sprout c major d",
+    "dahlia e rosie c ember d tango b",
+    "clover d juniper x acorn b kite a",
+    "clover d rosie w juniper y acorn e flint c vesper b",
+    "dahlia d button b rosie c juniper a kite y",
+  ] {
+    expect player.play([winner, "ride"]).ends_with("solved {at + 2} of 10. Type next to go on.")
+    _ = player.play(["next"])
+  }
+
+  expect player.play(["clover y button a juniper e ember z kite f vesper h", "ride"])
+    .ends_with("That was the last of them. At dawn, the carousel turns with nobody on it.")
+  expect player.play(["quit"]) == "The music winds down. You solved 10 of 10."
 }
 
 test "moving to another puzzle starts it afresh, and remembers what's solved" {

@@ -11,6 +11,13 @@ test "a horse that's named twice is taken off once" {
     .contains("To place: Clover 1, Pip 2, Major 2")
 }
 
+test "one horse may be swapped with itself, or taken off by both its name and its pole" {
+  var player = Player.new(2)
+  scene = player.play(["pip a"])
+  expect player.play(["swap pip pip"]) == scene
+  expect player.seats_after("take pip a") == "_ _ _ _ Major"
+}
+
 test "a pole's letter, or a slip for one, doesn't move the horse with that initial" {
   var player = Player.new(4)
   _ = player.play(["clover a rosie c sprout d major e"])
