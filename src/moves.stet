@@ -1,0 +1,207 @@
+// A whole line's put, take or swap. Each returns a new board, so one that's refused moves nothing.
+import ./board { Board, Refusal }
+import ./horses { Horse }
+import ./naming { Name, can_only_mean, horse_to_move }
+import ./poles { Pole }
+import ./puzzle { keeps }
+
+// Whether a player who looks at this board would agree with the reason.
+pub spec fn is_true_of(reason: Refusal, board: Board) -> Bool {
+  match reason {
+    :no_such_horse(horse) => not board.puzzle.horses.has(horse)
+    :no_such_pole(pole) => not board.puzzle.poles.has(pole)
+    :bolted(horse) => any _, bolted in board.puzzle.bolted { bolted == horse }
+    :occupied(pole, horse) => board.seating.get(pole) == horse
+    :same_pole(_, first, second) => first != second
+    :not_placed(horse) => not board.is_placed(horse)
+    :no_such_initial(letter) => every horse: Horse { horse.initial() != letter }
+    :empty_pole(pole) => board.puzzle.poles.has(pole) and not board.seating.has(pole)
+    :ambiguous(horse, pole) => board.puzzle.horses.has(horse)
+      and board.puzzle.poles.has(pole)
+      and horse.initial() == pole.initial()
+      and board.seating.get(pole) != horse
+    :still_waiting(horses) => every horse: Horse {
+      horses.has(horse) == (board.puzzle.horses.has(horse) and not board.is_placed(horse))
+    }
+    :unwinnable_with(opening) => board.puzzle.with_opening(opening).has_winner_count(0)
+  }
+}
+
+// Whether this is the last pole that the line gives the horse.
+pub spec fn ends_on(seats: [(Horse, Pole)], horse: Horse, pole: Pole) -> Bool {
+  any at in 0..seats.size {
+    seats[at] == (horse, pole) and every later in at + 1..seats.size { seats[later].0 != horse }
+  }
+}
+
+// Whether the line names only loose horses and this carousel's poles, and would leave no two horses
+// on one pole.
+pub spec fn can_place(seats: [(Horse, Pole)], board: Board) -> Bool {
+  (every seat in seats { board.is_loose(seat.0) and board.puzzle.poles.has(seat.1) })
+    and every (horse, pole) in seats {
+      if ends_on(seats, horse, pole) {
+        (every other: Horse { other == horse or not ends_on(seats, other, pole) })
+          and if board.seating.get(pole) is some(holder) { seats.any(seat => seat.0 == holder) }
+      }
+    }
+}
+
+// Whether each named horse is on the last pole that it was given, and every other is where it was.
+pub spec fn has_placed(seats: [(Horse, Pole)], before: Board, after: Board) -> Bool {
+  (every seat in seats { after.is_placed(seat.0) })
+    and (every pole, horse in before.seating {
+      seats.any(seat => seat.0 == horse) or after.seating.get(pole) == horse
+    })
+    and every pole, horse in after.seating {
+      ends_on(seats, horse, pole)
+        or (before.seating.get(pole) == horse and not seats.any(seat => seat.0 == horse))
+    }
+}
+
+// Whether the named horses are off their poles, and every other is where it was.
+spec fn has_lifted(horses: [Horse], before: Board, after: Board) -> Bool {
+  keeps(before.seating, after.seating)
+    and every pole, horse in before.seating { after.seating.has(pole) == (not horses.has(horse)) }
+}
+
+// Whether each name can only mean one horse, and just those horses came off their poles.
+pub spec fn has_lifted_named(names: [Name], before: Board, after: Board) -> Bool {
+  keeps(before.seating, after.seating)
+    and (every name in names {
+      any _, horse in before.seating { can_only_mean(name, horse, before) }
+    })
+    and every pole, horse in before.seating {
+      after.seating.has(pole) == (not names.any(name => can_only_mean(name, horse, before)))
+    }
+}
+
+// Whether each name can only mean one horse, and just those two changed places.
+pub spec fn has_swapped(first: Name, second: Name, before: Board, after: Board) -> Bool {
+  any one: Horse {
+    any other: Horse {
+      can_only_mean(first, one, before)
+        and can_only_mean(second, other, before)
+        and every pole: Pole {
+          had = before.seating.get(pole)
+          after.seating.get(pole)
+            == if had == one { other } else if had == other { one } else { had }
+        }
+    }
+  }
+}
+
+// The named horses all step off first, so that they can take each other's poles. Each stops only on
+// the last pole that it's given, and passes any others.
+pub fn with_placed(take board: Board, seats: [(Horse, Pole)]) -> Board {
+  claim succeeds == can_place(seats, old board)
+  claim if succeeds { has_placed(seats, old board, result) }
+  claim if fails reason { is_true_of(reason, old board) }
+  claim if fails :same_pole(pole, first, second) {
+    ends_on(seats, first, pole) and ends_on(seats, second, pole)
+  }
+
+  for at, (horse, _) in seats {
+    invariant identical(board.puzzle, (old board).puzzle)
+    invariant keeps((old board).seating, board.seating)
+    invariant every pole, other in (old board).seating {
+      board.seating.has(pole) == (not seats[..at].any(seat => seat.0 == other))
+    }
+
+    if board.pole_of(horse) is not none { board.lift(horse) }
+  }
+
+  last_poles = last_pole_of_each(seats)
+  for at, (horse, pole) in seats {
+    invariant identical(board.puzzle, (old board).puzzle)
+    invariant every seat in seats[..at] {
+      (old board).is_loose(seat.0) and board.puzzle.poles.has(seat.1)
+    }
+
+    invariant every seat in seats[..at] {
+      board.is_placed(seat.0) or any later in at..seats.size { seats[later].0 == seat.0 }
+    }
+
+    invariant every taken, other in (old board).seating {
+      seats.any(seat => seat.0 == other) or board.seating.get(taken) == other
+    }
+
+    invariant every taken, other in board.seating {
+      ends_on(seats, other, taken)
+        or ((old board).seating.get(taken) == other and not seats.any(seat => seat.0 == other))
+    }
+
+    if last_poles.get(horse) != pole {
+      board.pass(horse, pole)
+      continue
+    }
+
+    board.put(horse, pole) catch :occupied(_, other) {
+      // If this line put the other horse there, the player has never seen it on that pole.
+      if seats.has((other, pole)) { fail Refusal.same_pole(pole, other, horse) }
+      fail Refusal.occupied(pole, other)
+    }
+  }
+
+  board
+}
+
+fn last_pole_of_each(seats: [(Horse, Pole)]) -> Map<Horse, Pole> {
+  claim every horse: Horse {
+    every pole: Pole { (result.get(horse) == pole) == ends_on(seats, horse, pole) }
+  }
+
+  var last_poles = Map<Horse, Pole>()
+  for at, (horse, pole) in seats {
+    invariant every named: Horse {
+      every last: Pole {
+        (last_poles.get(named) == last) == ends_on(seats[..at], named, last)
+      }
+    }
+
+    last_poles[horse] = pole
+  }
+
+  last_poles
+}
+
+pub fn with_lifted_named(board: Board, names: [Name]) -> Board {
+  claim if succeeds {
+    has_lifted_named(names, board, result) and identical(result.puzzle, board.puzzle)
+  }
+
+  claim if fails reason {
+    is_true_of(reason, board) and reason is not :same_pole(_, _, _)
+  }
+
+  with_lifted(copy board, names.map(name => horse_to_move(name, board)))
+}
+
+fn with_lifted(take board: Board, horses: [Horse]) -> Board {
+  claim if succeeds { has_lifted(horses, old board, result) }
+  claim if fails reason {
+    is_true_of(reason, old board) and reason is not :same_pole(_, _, _)
+  }
+
+  distinct = Set.of(horses).keys()
+  for at, horse in distinct {
+    invariant identical(board.puzzle, (old board).puzzle)
+    invariant has_lifted(distinct[..at], old board, board)
+
+    board.lift(horse)
+  }
+
+  board
+}
+
+pub fn with_swapped(take board: Board, first: Name, second: Name) -> Board {
+  claim if succeeds {
+    has_swapped(first, second, old board, result) and identical(result.puzzle, old board.puzzle)
+  }
+
+  claim if fails reason {
+    is_true_of(reason, old board) and reason is not :same_pole(_, _, _)
+  }
+
+  board.swap(horse_to_move(first, board), horse_to_move(second, board))
+  board
+}
