@@ -7,6 +7,7 @@ import ./hints
 import ./horses { Count }
 import ./levels { Level, level_count }
 import ./moves
+import ./puzzle { Puzzle }
 import ./recipe { Flaw, Recipe }
 import ./solver
 import ./telling
@@ -14,19 +15,24 @@ import ./telling
 // Where the puzzle in play came from. One whose count was changed is a made one.
 type Origin = level(Level) | made(winner_count: Size) | dealt(Deal)
 
+spec fn Origin.is_true_of(self, puzzle: Puzzle) -> Bool {
+  match self {
+    // The puzzle that a win is counted for is the one on the board.
+    :level(level) => identical(puzzle, levels.puzzle_at(level))
+    // A made puzzle can be solved, in exactly as many ways as it says.
+    :made(count) => count >= 1 and puzzle.has_winner_count(count)
+    // So can a deal, which doesn't depend on what was played before.
+    :dealt(deal) => puzzle.has_winner_count(1) and identical(puzzle, deal.puzzle())
+  }
+}
+
 pub type Game {
   origin: Origin,
   pub readonly board: Board,
   pub readonly solved: Set<Level> = Set(),
   pub readonly is_over: Bool = false,
 }
-  // The puzzle that a win is counted for is the one on the board.
-  claim if @origin is :level(level) { identical(@board.puzzle, levels.puzzle_at(level)) }
-  // A made or dealt puzzle can be solved, in exactly as many ways as it says.
-  claim if @origin is :made(count) { count >= 1 and @board.puzzle.has_winner_count(count) }
-  claim if @origin is :dealt(_) { @board.puzzle.has_winner_count(1) }
-  // A deal doesn't depend on what was played before.
-  claim if @origin is :dealt(deal) { identical(@board.puzzle, deal.puzzle()) }
+  claim @origin.is_true_of(@board.puzzle)
 
 pub fn Game.new(level: Level) -> Game {
   claim result.origin == :level(level) and result.solved.is_empty()
@@ -205,21 +211,26 @@ fn Game.puzzle_list(self) -> List<Text> {
     + ["To play one, type its number after puzzle, as in: puzzle 4", "For a new one, try: deal 7"]
 }
 
-fn Game.open(edit self, level: Level) -> List<Text> {
-  if @origin != :level(level) { self = Game { ..Game.new(level), solved: @solved } }
+// Puts another puzzle in play.
+fn Game.start(edit self, origin: Origin, take board: Board) -> List<Text> {
+  proved require origin.is_true_of(board.puzzle)
+
+  @origin = origin
+  @board = board
   @introduction()
+}
+
+fn Game.open(edit self, level: Level) -> List<Text> {
+  if @origin == :level(level) { return @introduction() }
+  @start(:level(level), Board.new(levels.puzzle_at(level)))
 }
 
 fn Game.make(edit self, recipe: Recipe) -> List<Text> {
   (puzzle, winners) = recipe.make()
-  self = Game { origin: :made(winners.size), board: Board.new(puzzle), solved: @solved }
-  @introduction()
+  @start(:made(winners.size), Board.new(puzzle))
 }
 
-fn Game.deal(edit self, deal: Deal) -> List<Text> {
-  self = Game { origin: :dealt(deal), board: Board.new(deal.puzzle()), solved: @solved }
-  @introduction()
-}
+fn Game.deal(edit self, deal: Deal) -> List<Text> { @start(:dealt(deal), Board.new(deal.puzzle())) }
 
 fn Game.set_opening(edit self, opening: Count) -> List<Text> {
   claim if fails reason {
@@ -230,8 +241,7 @@ fn Game.set_opening(edit self, opening: Count) -> List<Text> {
   board = @board.with_opening(opening)
   winners = solver.solutions(board.puzzle)
   if winners.is_empty() { fail Refusal.unwinnable_with(opening) }
-  self = Game { origin: :made(winners.size), board, solved: @solved }
-  @introduction()
+  @start(:made(winners.size), board)
 }
 
 fn Game.next(edit self) -> List<Text> {
