@@ -105,9 +105,7 @@ fn Game.obey(edit self, command: Command) -> List<Text> {
 
   // A line that puts, takes or swaps horses moves all that it names, and no others.
   claim if succeeds and command is :put(seats) { moves.has_placed(seats, old @board, @board) }
-  claim if succeeds and command is :lift(names) {
-    moves.has_lifted_named(names, old @board, @board)
-  }
+  claim if succeeds and command is :lift(names) { moves.has_lifted(names, old @board, @board) }
 
   claim if succeeds and command is :swap(first, second) {
     moves.has_swapped(first, second, old @board, @board)
@@ -147,7 +145,7 @@ fn Game.obey(edit self, command: Command) -> List<Text> {
 
   match command {
     :put(seats) => @board = moves.with_placed(copy @board, seats)
-    :lift(names) => @board = moves.with_lifted_named(@board, names)
+    :lift(names) => @board = moves.with_lifted(@board, names)
     :swap(first, second) => @board = moves.with_swapped(copy @board, first, second)
     :clear => @board.clear()
     :look => {}

@@ -58,14 +58,8 @@ pub spec fn has_placed(seats: [(Horse, Pole)], before: Board, after: Board) -> B
     }
 }
 
-// Whether the named horses are off their poles, and every other is where it was.
-spec fn has_lifted(horses: [Horse], before: Board, after: Board) -> Bool {
-  keeps(before.seating, after.seating)
-    and every pole, horse in before.seating { after.seating.has(pole) == (not horses.has(horse)) }
-}
-
 // Whether each name can only mean one horse, and just those horses came off their poles.
-pub spec fn has_lifted_named(names: [Name], before: Board, after: Board) -> Bool {
+pub spec fn has_lifted(names: [Name], before: Board, after: Board) -> Bool {
   keeps(before.seating, after.seating)
     and (every name in names {
       any _, horse in before.seating { can_only_mean(name, horse, before) }
@@ -107,7 +101,7 @@ pub fn with_placed(take board: Board, seats: [(Horse, Pole)]) -> Board {
       board.seating.has(pole) == (not seats[..at].any(seat => seat.0 == other))
     }
 
-    if board.pole_of(horse) is not none { board.lift(horse) }
+    step_off(edit board, horse)
   }
 
   last_poles = last_pole_of_each(seats)
@@ -164,33 +158,24 @@ fn last_pole_of_each(seats: [(Horse, Pole)]) -> Map<Horse, Pole> {
   last_poles
 }
 
-pub fn with_lifted_named(board: Board, names: [Name]) -> Board {
+// Each name is read against the board as it was before the line, so a horse may be named twice.
+pub fn with_lifted(board: Board, names: [Name]) -> Board {
   claim if succeeds {
-    has_lifted_named(names, board, result) and identical(result.puzzle, board.puzzle)
+    has_lifted(names, board, result) and identical(result.puzzle, board.puzzle)
   }
 
   claim if fails reason {
     is_true_of(reason, board) and reason is not :same_pole(_, _, _)
   }
 
-  with_lifted(copy board, names.map(name => horse_to_move(name, board)))
-}
+  var after = copy board
+  for at, name in names {
+    invariant identical(after.puzzle, board.puzzle) and has_lifted(names[..at], board, after)
 
-fn with_lifted(take board: Board, horses: [Horse]) -> Board {
-  claim if succeeds { has_lifted(horses, old board, result) }
-  claim if fails reason {
-    is_true_of(reason, old board) and reason is not :same_pole(_, _, _)
+    step_off(edit after, horse_to_move(name, board))
   }
 
-  distinct = Set.of(horses).keys()
-  for at, horse in distinct {
-    invariant identical(board.puzzle, (old board).puzzle)
-    invariant has_lifted(distinct[..at], old board, board)
-
-    board.lift(horse)
-  }
-
-  board
+  after
 }
 
 pub fn with_swapped(take board: Board, first: Name, second: Name) -> Board {
@@ -204,4 +189,9 @@ pub fn with_swapped(take board: Board, first: Name, second: Name) -> Board {
 
   board.swap(horse_to_move(first, board), horse_to_move(second, board))
   board
+}
+
+// Takes the horse off its pole, if it's on one.
+fn step_off(edit board: Board, horse: Horse) {
+  if board.pole_of(horse) is not none { board.lift(horse) }
 }
