@@ -71,9 +71,17 @@ pub fn Board.waiting(self) -> List<Horse> {
   @puzzle.horses.filter(horse => @pole_of(horse) is none)
 }
 
+pub fn Board.check_horse(self, horse: Horse) {
+  if not @puzzle.horses.has(horse) { fail Refusal.no_such_horse(horse) }
+}
+
+pub fn Board.check_pole(self, pole: Pole) {
+  if not @puzzle.poles.has(pole) { fail Refusal.no_such_pole(pole) }
+}
+
 // Returns where the horse is now, or fails if the player can't move it.
 fn Board.find_movable(self, horse: Horse) -> Pole? {
-  if not @puzzle.horses.has(horse) { fail Refusal.no_such_horse(horse) }
+  @check_horse(horse)
   pole = try @pole_of(horse)
   if @puzzle.bolted.has(pole) { fail Refusal.bolted(horse) }
   pole
@@ -102,17 +110,10 @@ pub fn Board.put(edit self, horse: Horse, pole: Pole) {
   }
 
   from = @find_movable(horse)
-  if not @puzzle.poles.has(pole) { fail Refusal.no_such_pole(pole) }
+  @check_pole(pole)
   if @seating.get(pole) is some(other) and other != horse { fail Refusal.occupied(pole, other) }
   if from is some(old_pole) { @seating.swap_remove(old_pole) }
   @seating[pole] = horse
-}
-
-// Takes a horse past a pole, which needn't be empty, and leaves it waiting.
-pub fn Board.pass(edit self, horse: Horse, pole: Pole) {
-  from = @find_movable(horse)
-  if not @puzzle.poles.has(pole) { fail Refusal.no_such_pole(pole) }
-  if from is some(old_pole) { @seating.swap_remove(old_pole) }
 }
 
 // Takes a horse off its pole.

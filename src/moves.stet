@@ -84,8 +84,14 @@ pub spec fn has_swapped(first: Name, second: Name, before: Board, after: Board) 
   }
 }
 
-// The named horses all step off first, so that they can take each other's poles. Each stops only on
-// the last pole that it's given, and passes any others.
+// The named horses all step off first, so that they can take each other's poles. That's when a
+// bolted one is refused. Then the line is followed from left to right, up to its first fault. A
+// horse gets on whenever it's given its last pole, and steps off whenever it's given another.
+//
+// Skipping to each horse's last pole would end the same way, but would change two answers:
+// - Of two horses that would end on one pole, the one that's on it by then is named first. That's
+//   Clover in `clover a pip a clover a`, but Pip in `clover a clover b pip a clover a`.
+// - Getting on and off sets the order of the seating, by which a hint picks a horse to take off.
 pub fn with_placed(take board: Board, seats: [(Horse, Pole)]) -> Board {
   claim succeeds == can_place(seats, old board)
   claim if succeeds { has_placed(seats, old board, result) }
@@ -94,17 +100,18 @@ pub fn with_placed(take board: Board, seats: [(Horse, Pole)]) -> Board {
     ends_on(seats, first, pole) and ends_on(seats, second, pole)
   }
 
-  for at, (horse, _) in seats {
+  last_poles = last_pole_of_each(seats)
+  named = last_poles.keys()
+  for at, horse in named {
     invariant identical(board.puzzle, (old board).puzzle)
     invariant keeps((old board).seating, board.seating)
     invariant every pole, other in (old board).seating {
-      board.seating.has(pole) == (not seats[..at].any(seat => seat.0 == other))
+      board.seating.has(pole) == (not named[..at].has(other))
     }
 
-    step_off(edit board, horse)
+    if board.pole_of(horse) is not none { board.lift(horse) }
   }
 
-  last_poles = last_pole_of_each(seats)
   for at, (horse, pole) in seats {
     invariant identical(board.puzzle, (old board).puzzle)
     invariant every seat in seats[..at] {
@@ -124,16 +131,21 @@ pub fn with_placed(take board: Board, seats: [(Horse, Pole)]) -> Board {
         or ((old board).seating.get(taken) == other and not seats.any(seat => seat.0 == other))
     }
 
-    if last_poles.get(horse) != pole {
-      board.pass(horse, pole)
+    board.check_horse(horse)
+    board.check_pole(pole)
+    last_pole = last_poles[horse]
+    holder = board.seating.get(last_pole)
+    if pole != last_pole {
+      if holder == horse { board.lift(horse) }
       continue
     }
 
-    board.put(horse, pole) catch :occupied(_, other) {
-      // If this line put the other horse there, the player has never seen it on that pole.
-      if seats.has((other, pole)) { fail Refusal.same_pole(pole, other, horse) }
-      fail Refusal.occupied(pole, other)
+    // If this line put the other horse there, the player has never seen it on that pole.
+    if holder is some(other) and other != horse and last_poles.has(other) {
+      fail Refusal.same_pole(pole, other, horse)
     }
+
+    board.put(horse, pole)
   }
 
   board
@@ -168,11 +180,15 @@ pub fn with_lifted(board: Board, names: [Name]) -> Board {
     is_true_of(reason, board) and reason is not :same_pole(_, _, _)
   }
 
+  named = Set.of(names.map(name => horse_to_move(name, board))).keys()
   var after = copy board
-  for at, name in names {
-    invariant identical(after.puzzle, board.puzzle) and has_lifted(names[..at], board, after)
+  for at, horse in named {
+    invariant identical(after.puzzle, board.puzzle) and keeps(board.seating, after.seating)
+    invariant every pole, other in board.seating {
+      after.seating.has(pole) == (not named[..at].has(other))
+    }
 
-    step_off(edit after, horse_to_move(name, board))
+    after.lift(horse)
   }
 
   after
@@ -189,9 +205,4 @@ pub fn with_swapped(take board: Board, first: Name, second: Name) -> Board {
 
   board.swap(horse_to_move(first, board), horse_to_move(second, board))
   board
-}
-
-// Takes the horse off its pole, if it's on one.
-fn step_off(edit board: Board, horse: Horse) {
-  if board.pole_of(horse) is not none { board.lift(horse) }
 }

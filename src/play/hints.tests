@@ -17,6 +17,7 @@ test "which horse a hint takes off depends on the order in which they got on and
   (line, horse) = each(
     ("clover a pip b major c", "Clover"),
     ("pip b clover a major c", "Pip"),
+    ("clover a pip b clover a", "Pip"),
     ("clover a pip b major c clover b clover a", "Pip"),
     ("pip b clover a major c pip c pip b", "Clover"),
   )
