@@ -1,5 +1,5 @@
 // A puzzle as the player has arranged it so far, and the moves that change it.
-import ./horses { Count, Horse, Letter }
+import ./horses { Count, Horse }
 import ./poles { Pole, Seating }
 import ./puzzle { Puzzle, keeps }
 import ./ride { Leap, counted_out, order_of }
@@ -14,18 +14,28 @@ pub type Board { pub readonly puzzle: Puzzle, pub readonly seating: Seating }
   // A bolted horse never moves.
   claim every pole, horse in @puzzle.bolted { @seating.get(pole) == horse }
 
+// Why the board won't make a move, or won't ride.
 pub type Refusal =
   | no_such_horse(Horse)
   | no_such_pole(Pole)
   | bolted(Horse)
   | occupied(Pole, Horse)
-  | same_pole(Pole, Horse, Horse)  // One line sends both horses there.
   | not_placed(Horse)
-  | no_such_initial(Letter)
-  | empty_pole(Pole)
-  | ambiguous(Horse, Pole)  // A lone letter could be either.
   | still_waiting(List<Horse>)
-  | unwinnable_with(Count)  // No arrangement wins from this opening count.
+
+// Whether a player who looks at this board would agree with the reason.
+pub spec fn Refusal.is_true_of(self, board: Board) -> Bool {
+  match self {
+    :no_such_horse(horse) => not board.puzzle.horses.has(horse)
+    :no_such_pole(pole) => not board.puzzle.poles.has(pole)
+    :bolted(horse) => any _, bolted in board.puzzle.bolted { bolted == horse }
+    :occupied(pole, horse) => board.seating.get(pole) == horse
+    :not_placed(horse) => not board.is_placed(horse)
+    :still_waiting(horses) => every horse: Horse {
+      horses.has(horse) == (board.puzzle.horses.has(horse) and not board.is_placed(horse))
+    }
+  }
+}
 
 // The player has won if no wish is broken.
 pub data Outcome { leaps: List<Leap>, broken: Broken? }

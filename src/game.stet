@@ -6,7 +6,8 @@ import ./help
 import ./hints
 import ./horses { Count }
 import ./levels { Level, level_count }
-import ./moves
+import ./moves { Clash }
+import ./naming { BadLetter }
 import ./puzzle { Puzzle }
 import ./recipe { Flaw, Recipe }
 import ./solver
@@ -33,6 +34,9 @@ pub type Game {
   pub readonly is_over: Bool = false,
 }
   claim @origin.is_true_of(@board.puzzle)
+
+// No arrangement of the puzzle in play would win from this opening count.
+type UnwinnableCount { opening: Count }
 
 pub fn Game.new(level: Level) -> Game {
   claim result.origin == :level(level) and result.solved.is_empty()
@@ -75,7 +79,10 @@ fn Game.answer(edit self, command: Command) -> List<Text> {
   @obey(command) catch e {
     var lines: List<Text> = match e {
       Refusal(reason) => telling.refusal(reason)
+      BadLetter(reason) => [telling.bad_letter(reason)]
+      Clash(clash) => [telling.clash(clash)]
       Flaw(reason) => [telling.flaw(reason)]
+      UnwinnableCount(refused) => [telling.unwinnable_count(refused.opening)]
     }
 
     if has_several_moves(command) { lines.push("None of them was moved.") }
@@ -90,12 +97,14 @@ fn has_several_moves(command: Command) -> Bool {
 fn Game.obey(edit self, command: Command) -> List<Text> {
   // A command that's refused changes nothing, even if it names several horses.
   claim if fails { identical(self, old self) }
-  claim if fails Refusal(reason) { moves.is_true_of(reason, @board) }
+
+  // Each kind of reason is true of the board, or of the command.
+  claim if fails Refusal(reason) { reason.is_true_of(@board) }
+  claim if fails BadLetter(reason) { reason.is_true_of(@board) }
+  claim if fails Clash(clash) { command is :put(seats) and clash.is_true_of(seats) }
   claim if fails Flaw(flaw) { command is :make(recipe) and recipe.has_flaw(flaw) }
-  claim if fails :same_pole(pole, first, second) {
-    command is :put(seats)
-      and moves.ends_on(seats, first, pole)
-      and moves.ends_on(seats, second, pole)
+  claim if fails UnwinnableCount(refused) {
+    @board.puzzle.with_opening(refused.opening).has_winner_count(0)
   }
 
   claim @is_scored_from(old self, command is :ride)
@@ -134,7 +143,7 @@ fn Game.obey(edit self, command: Command) -> List<Text> {
     } else if succeeds {
       @origin is :made(_) and @board.puzzle.is_recount_of(old @board.puzzle, opening)
     } else {
-      fails Refusal(reason) and reason == :unwinnable_with(opening)
+      fails UnwinnableCount(refused) and refused.opening == opening
     }
   }
 
@@ -145,7 +154,7 @@ fn Game.obey(edit self, command: Command) -> List<Text> {
 
   match command {
     :put(seats) => @board = moves.with_placed(copy @board, seats)
-    :lift(names) => @board = moves.with_lifted(@board, names)
+    :lift(names) => @board = moves.with_lifted(copy @board, names)
     :swap(first, second) => @board = moves.with_swapped(copy @board, first, second)
     :clear => @board.clear()
     :look => {}
@@ -165,9 +174,7 @@ fn Game.obey(edit self, command: Command) -> List<Text> {
 }
 
 fn Game.ride(edit self) -> List<Text> {
-  claim if fails reason {
-    reason is :still_waiting(_) and moves.is_true_of(reason, @board)
-  }
+  claim if fails reason { reason is :still_waiting(_) and reason.is_true_of(@board) }
 
   outcome = @board.ride()
   story = telling.escape(@board.puzzle.wishes, outcome)
@@ -231,14 +238,14 @@ fn Game.make(edit self, recipe: Recipe) -> List<Text> {
 fn Game.deal(edit self, deal: Deal) -> List<Text> { @start(:dealt(deal), Board.new(deal.puzzle())) }
 
 fn Game.set_opening(edit self, opening: Count) -> List<Text> {
-  claim if fails reason {
-    reason == :unwinnable_with(opening) and moves.is_true_of(reason, @board)
+  claim if fails refused {
+    refused.opening == opening and @board.puzzle.with_opening(opening).has_winner_count(0)
   }
 
   if opening == @board.puzzle.opening { return telling.scene(@board) }
   board = @board.with_opening(opening)
   winners = solver.solutions(board.puzzle)
-  if winners.is_empty() { fail Refusal.unwinnable_with(opening) }
+  if winners.is_empty() { fail UnwinnableCount { opening } }
   @start(:made(winners.size), board)
 }
 

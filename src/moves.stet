@@ -1,34 +1,20 @@
 // A whole line's put, take or swap. Each returns a new board, so one that's refused moves nothing.
 import ./board { Board, Refusal }
 import ./horses { Horse }
-import ./naming { Name, can_only_mean, horse_to_move }
+import ./naming { BadLetter, Name, can_only_mean, horse_to_move }
 import ./poles { Pole }
 import ./puzzle { keeps }
 
-// Whether a player who looks at this board would agree with the reason.
-pub spec fn is_true_of(reason: Refusal, board: Board) -> Bool {
-  match reason {
-    :no_such_horse(horse) => not board.puzzle.horses.has(horse)
-    :no_such_pole(pole) => not board.puzzle.poles.has(pole)
-    :bolted(horse) => any _, bolted in board.puzzle.bolted { bolted == horse }
-    :occupied(pole, horse) => board.seating.get(pole) == horse
-    :same_pole(_, first, second) => first != second
-    :not_placed(horse) => not board.is_placed(horse)
-    :no_such_initial(letter) => every horse: Horse { horse.initial() != letter }
-    :empty_pole(pole) => board.puzzle.poles.has(pole) and not board.seating.has(pole)
-    :ambiguous(horse, pole) => board.puzzle.horses.has(horse)
-      and board.puzzle.poles.has(pole)
-      and horse.initial() == pole.initial()
-      and board.seating.get(pole) != horse
-    :still_waiting(horses) => every horse: Horse {
-      horses.has(horse) == (board.puzzle.horses.has(horse) and not board.is_placed(horse))
-    }
-    :unwinnable_with(opening) => board.puzzle.with_opening(opening).has_winner_count(0)
-  }
+// A put would leave both of these horses on the pole.
+pub data Clash { pole: Pole, first: Horse, second: Horse }
+
+// Whether a player who rereads the line would agree.
+pub spec fn Clash.is_true_of(self, seats: [(Horse, Pole)]) -> Bool {
+  @first != @second and ends_on(seats, @first, @pole) and ends_on(seats, @second, @pole)
 }
 
 // Whether this is the last pole that the line gives the horse.
-pub spec fn ends_on(seats: [(Horse, Pole)], horse: Horse, pole: Pole) -> Bool {
+spec fn ends_on(seats: [(Horse, Pole)], horse: Horse, pole: Pole) -> Bool {
   any at in 0..seats.size {
     seats[at] == (horse, pole) and every later in at + 1..seats.size { seats[later].0 != horse }
   }
@@ -95,23 +81,12 @@ pub spec fn has_swapped(first: Name, second: Name, before: Board, after: Board) 
 pub fn with_placed(take board: Board, seats: [(Horse, Pole)]) -> Board {
   claim succeeds == can_place(seats, old board)
   claim if succeeds { has_placed(seats, old board, result) }
-  claim if fails reason { is_true_of(reason, old board) }
-  claim if fails :same_pole(pole, first, second) {
-    ends_on(seats, first, pole) and ends_on(seats, second, pole)
-  }
+  claim if fails Refusal(reason) { reason.is_true_of(old board) }
+  claim if fails Clash(clash) { clash.is_true_of(seats) }
 
   last_poles = last_pole_of_each(seats)
-  named = last_poles.keys()
-  for at, horse in named {
-    invariant identical(board.puzzle, (old board).puzzle)
-    invariant keeps((old board).seating, board.seating)
-    invariant every pole, other in (old board).seating {
-      board.seating.has(pole) == (not named[..at].has(other))
-    }
-
-    if board.pole_of(horse) is not none { board.lift(horse) }
-  }
-
+  prove every horse: Horse { last_poles.has(horse) == seats.any(seat => seat.0 == horse) }
+  step_off(edit board, last_poles.keys())
   for at, (horse, pole) in seats {
     invariant identical(board.puzzle, (old board).puzzle)
     invariant every seat in seats[..at] {
@@ -142,7 +117,7 @@ pub fn with_placed(take board: Board, seats: [(Horse, Pole)]) -> Board {
 
     // If this line put the other horse there, the player has never seen it on that pole.
     if holder is some(other) and other != horse and last_poles.has(other) {
-      fail Refusal.same_pole(pole, other, horse)
+      fail Clash { pole, first: other, second: horse }
     }
 
     board.put(horse, pole)
@@ -156,8 +131,11 @@ fn last_pole_of_each(seats: [(Horse, Pole)]) -> Map<Horse, Pole> {
     every pole: Pole { (result.get(horse) == pole) == ends_on(seats, horse, pole) }
   }
 
+  claim every seat in seats { result.has(seat.0) }
+
   var last_poles = Map<Horse, Pole>()
   for at, (horse, pole) in seats {
+    invariant every seat in seats[..at] { last_poles.has(seat.0) }
     invariant every named: Horse {
       every last: Pole {
         (last_poles.get(named) == last) == ends_on(seats[..at], named, last)
@@ -171,27 +149,17 @@ fn last_pole_of_each(seats: [(Horse, Pole)]) -> Map<Horse, Pole> {
 }
 
 // Each name is read against the board as it was before the line, so a horse may be named twice.
-pub fn with_lifted(board: Board, names: [Name]) -> Board {
+pub fn with_lifted(take board: Board, names: [Name]) -> Board {
   claim if succeeds {
-    has_lifted(names, board, result) and identical(result.puzzle, board.puzzle)
+    has_lifted(names, old board, result) and identical(result.puzzle, old board.puzzle)
   }
 
-  claim if fails reason {
-    is_true_of(reason, board) and reason is not :same_pole(_, _, _)
-  }
+  claim if fails Refusal(reason) { reason.is_true_of(old board) }
+  claim if fails BadLetter(reason) { reason.is_true_of(old board) }
 
-  named = Set.of(names.map(name => horse_to_move(name, board))).keys()
-  var after = copy board
-  for at, horse in named {
-    invariant identical(after.puzzle, board.puzzle) and keeps(board.seating, after.seating)
-    invariant every pole, other in board.seating {
-      after.seating.has(pole) == (not named[..at].has(other))
-    }
-
-    after.lift(horse)
-  }
-
-  after
+  named = Set.of(names.map(name => horse_to_move(name, board)))
+  step_off(edit board, named.keys())
+  board
 }
 
 pub fn with_swapped(take board: Board, first: Name, second: Name) -> Board {
@@ -199,10 +167,31 @@ pub fn with_swapped(take board: Board, first: Name, second: Name) -> Board {
     has_swapped(first, second, old board, result) and identical(result.puzzle, old board.puzzle)
   }
 
-  claim if fails reason {
-    is_true_of(reason, old board) and reason is not :same_pole(_, _, _)
-  }
+  claim if fails Refusal(reason) { reason.is_true_of(old board) }
+  claim if fails BadLetter(reason) { reason.is_true_of(old board) }
 
   board.swap(horse_to_move(first, board), horse_to_move(second, board))
   board
+}
+
+// Takes each of these horses off its pole, if it's on one.
+fn step_off(edit board: Board, horses: [Horse]) {
+  claim identical(board.puzzle, old board.puzzle) and keeps(old board.seating, board.seating)
+  claim if fails reason {
+    reason is :bolted(horse) and horses.has(horse) and reason.is_true_of(old board)
+  }
+
+  claim if succeeds {
+    every pole, horse in old board.seating { board.seating.has(pole) == (not horses.has(horse)) }
+  }
+
+  for at, horse in horses {
+    invariant identical(board.puzzle, (old board).puzzle)
+    invariant keeps((old board).seating, board.seating)
+    invariant every pole, other in (old board).seating {
+      board.seating.has(pole) == (not horses[..at].has(other))
+    }
+
+    if board.pole_of(horse) is not none { board.lift(horse) }
+  }
 }

@@ -2,6 +2,8 @@
 import ./board { Board, Outcome, Refusal }
 import ./hints { Hint }
 import ./horses { Count, Horse }
+import ./moves { Clash }
+import ./naming { BadLetter }
 import ./picture
 import ./recipe { Flaw, max_free_poles, max_wishes, min_horses }
 import ./ride { Leap }
@@ -141,18 +143,26 @@ pub fn refusal(reason: Refusal) -> List<Text> {
     :no_such_pole(pole) => ["This carousel has no pole {pole.letter}."]
     :bolted(horse) => ["{horse.title} is bolted on, and can't be moved."]
     :occupied(pole, horse) => ["Pole {pole.letter} isn't empty: {horse.title} is on it."]
-    :same_pole(pole, first, second) => [
-      "{first.title} and {second.title} can't both go on pole {pole.letter}.",
-    ]
     :not_placed(horse) => ["{horse.title} isn't on a pole."]
-    :no_such_initial(letter) => ["No horse is called \"{Char(letter.lower_ascii())}\"."]
-    :empty_pole(pole) => ["Pole {pole.letter} is empty."]
-    :ambiguous(horse, pole) => [
-      "{pole.letter} could be {horse.title} or pole {pole.letter}. Type the horse's name.",
-    ]
     :still_waiting(horses) => wrapped("Nobody gets left behind. Still to place:", titles(horses))
-    :unwinnable_with(count) => ["No arrangement meets all those wishes with a count of {count}."]
   }
+}
+
+pub fn bad_letter(reason: BadLetter) -> Text {
+  match reason {
+    :no_such_initial(letter) => "No horse is called \"{Char(letter.lower_ascii())}\"."
+    :empty_pole(pole) => "Pole {pole.letter} is empty."
+    :ambiguous(horse, pole) =>
+      "{pole.letter} could be {horse.title} or pole {pole.letter}. Type the horse's name."
+  }
+}
+
+pub fn clash(reason: Clash) -> Text {
+  "{reason.first.title} and {reason.second.title} can't both go on pole {reason.pole.letter}."
+}
+
+pub fn unwinnable_count(count: Count) -> Text {
+  "No arrangement meets all those wishes with a count of {count}."
 }
 
 // The old puzzle stays in play, so these speak of the line and never of "this puzzle".
