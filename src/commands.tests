@@ -71,7 +71,7 @@ fn Wording.pairs(self, link: Str) -> Text {
   List.filled_by(@seats.size, i => "{@names[i]}{link}{@letters[i]}").join(@joint)
 }
 
-fn understood(line: Str) -> Command? {
+pub fn understood(line: Str) -> Command? {
   parse(line) catch _ { none }
 }
 
@@ -121,7 +121,7 @@ test "in any other wording it's refused, or still means what the player meant" (
   expect understood("swap {wording.names[0]} on {wording.letters[0]}") is none
 }
 
-fn complaint(line: Str) -> Text {
+pub fn complaint(line: Str) -> Text {
   _ = parse(line) catch e { return e.message }
   "none"
 }
@@ -169,72 +169,6 @@ test "a take names just its horses, and is refused if any letter stands where a 
   }
 }
 
-test "the parts of a make come in any order, and its names are read as in a put" {
-  recipe = Recipe {
-    outer: 6,
-    inner: 3,
-    horses: [:clover, :pip, :kite, :major],
-    opening: 2,
-    bolts: [(:clover, :b), (:major, :x)],
-    wishes: [:before(:clover, :kite), :on_turn(:pip, 2)],
-  }
-
-  line = each(
-    "make poles 6 3; count 2; horses clover pip kite major; bolt clover b major x; k after c; p 2",
-    " MAKE Ki after cl;bolt c on b, m on x ;Pip 2; horses c, p, k and m; count 2;; poles 6 3; .",
-  )
-  expect parse(line) == :make(recipe)
-}
-
-test "a make means the same with stray semicolons, however they're spaced" (seed: u64) {
-  var rng = random.new(seed)
-  recipe = samples.random_recipe(edit rng)
-  separators = [";", "; ", " ;", " ; ", ";;", "; ;\t"]
-  parts = samples.make_line(recipe, edit rng).trim_prefix("make ").split_text("; ").list()
-  var line = "make"
-  for part in parts + [""] { line.add("{separators[rng.below(separators.size)]}{part}") }
-  expect (line, understood(line)) == (line, :make(recipe))
-}
-
-test "a make needs only its poles and horses" {
-  expect parse("make poles 3{each("", " 0")}; horses c p m")
-    == :make(Recipe { outer: 3, inner: 0, horses: [:clover, :pip, :major], opening: 0 })
-}
-
-test "a make that breaks a form is told which" {
-  needed = "Give the poles and the horses, as in: make poles 4; horses clover pip major"
-  poles = "Give 3 to 8 outer poles, and up to 4 inner ones, as in: poles 6 3"
-  count = "Give an opening count from 0 to 9, as in: count 2"
-  bolt = "Give each horse a pole, as in: bolt major a pip c"
-  wish = "Write a wish as in: kite after dahlia, or as in: juniper 4"
-  for (message, lines) in [
-    (needed, "|poles 3|horses c p m"),
-    (poles, "poles|poles 2|poles 9|poles 8 5|poles 8 -1|poles 6 3 1|poles six|poles 3 horses c"),
-    (count, "count|count 10|count -1|count 1 2|count two"),
-    (bolt, "bolt|bolt major|bolt major a pip"),
-    (wish, "pip|pip 0|pip 2 3|pip after|pip before clover|pip 99999999999999999999"),
-    ("No horse is called \"z\".", "horses c z m|bolt z a|z after pip|pip after z"),
-    ("\"q\" isn't a pole's letter.", "bolt major q"),
-    ("No part can begin with \"pole\". Try: help", "pole 3"),
-  ] {
-    for line in lines.split('|') { expect (line, complaint("make {line}")) == (line, message) }
-  }
-}
-
-test "a stray comma in a make is quoted as a comma, and a stray and as and" {
-  stray = each(",", "and")
-  expect complaint("make {stray} poles 4; horses c p m")
-    == "No part can begin with \"{stray}\". Try: help"
-  for wish in ["pip after {stray}", "{stray} after pip"] {
-    expect complaint("make poles 4; horses c, p and m; {wish}") == "No horse is called \"{stray}\"."
-  }
-}
-
-test "a comma right after make is refused, and one after the last horse isn't" {
-  expect complaint("make, poles 4; horses c p m") == "No part can begin with \",\". Try: help"
-  expect parse("make poles 4; horses c, p and m,") == parse("make poles 4; horses c p m")
-}
-
 test "a count's number is read as in a make" {
   number = each("3", "03", "+3", "-0", "", "10", "-1", "b", "2 3", "2,", "99999999999999999999")
   make = "make poles 3; horses c p m; count {number}"
@@ -242,18 +176,6 @@ test "a count's number is read as in a make" {
   if understood(make) is some(:make(recipe)) {
     expect parse("count {number}") == :set_opening(recipe.opening)
   }
-}
-
-test "only a wish may be repeated" {
-  line = "make poles 3; horses c p m; count 0; bolt m a; pip 2"
-  (name, rest) = each(("poles", "3"), ("horses", "kite"), ("count", "0"), ("bolt", "pip b"))
-  expect complaint("{line}; {name} {rest}") == "Only one part can begin with \"{name}\"."
-  expect complaint("{line}; pip 2") == "none"
-}
-
-test "a repeated part that breaks its form is told of that first" {
-  expect complaint("make poles 4; poles 9; horses c p m")
-    == "Give 3 to 8 outer poles, and up to 4 inner ones, as in: poles 6 3"
 }
 
 test "a period is dropped only once, and only from the end" {
