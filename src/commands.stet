@@ -29,11 +29,16 @@ pub type Command =
   | quit
 
 pub fn parse(typed: Str) -> Command {
-  spaced = with_ordinary_spaces(typed)
-  line = spaced.trim().trim_suffix(".").trim()  // A hint that's pasted in ends with a period.
-  plain = line.lower_ascii().replace(",", " , ")
-  if make_line.is_make(plain) { return :make(make_line.parse(plain)) }
-  words = plain.words().list()
+  line = without_final_period(with_ordinary_spaces(typed))
+  find_command(line.lower_ascii().replace(",", " , "))
+    else fail Misread { message: "I don't understand {quoted(line)}. Try: help" }
+}
+
+// The line is in lower case, with each comma as a word of its own. Returns none if it isn't any
+// command, and fails if it's one that's written wrongly.
+fn find_command(line: Str) -> Command? {
+  if make_line.parts_of(line) is some(parts) { return :make(make_line.parse(parts)) }
+  words = line.words().list()
   match words {
     [] | ["look"] => :look
     ["put", ..] => :put(parse_seats(words[1..]))
@@ -51,9 +56,12 @@ pub fn parse(typed: Str) -> Command {
     ["help"] | ["rules"] | ["?"] => :help
     ["quit"] | ["exit"] | ["q"] => :quit
     [first, ..] if find_horse(first) is not none => :put(parse_seats(words))
-    else => fail Misread { message: "I don't understand {quoted(line)}. Try: help" }
+    else => none
   }
 }
+
+// A hint that's pasted in ends with a period.
+fn without_final_period(line: Str) -> Str { line.trim().trim_suffix(".").trim() }
 
 // A line that's pasted from a chat or a web page may have spaces that only look ordinary.
 fn with_ordinary_spaces(typed: Str) -> Text {

@@ -7,14 +7,17 @@ import ./words {
   Misread, find_horse, is_and, number_pair, parse_horse, parse_opening, parse_seats, quoted,
 }
 
-// A semicolon ends the word "make" as it does any other in this line, as in `make; poles 4`.
-pub fn is_make(line: Str) -> Bool { line.cut(';').0.words().first() == "make" }
+// Returns what follows "make", if that's the line's first word. A semicolon ends that word as a
+// space does, since a stray one may come anywhere, as in `make; poles 4`.
+pub fn parts_of(line: Str) -> Str? {
+  parts = try line.strip_prefix("make")
+  if parts.is_empty() or parts[0] == ';' or parts[0].is_space() { parts } else { none }
+}
 
-// Reads a line for which `is_make` is true.
-pub fn parse(line: Str) -> Recipe {
+pub fn parse(parts: Str) -> Recipe {
   var poles: (OuterCount, InnerCount)? = none, horses: List<Horse>? = none, opening: Count = 0
   var bolts = List<(Horse, Pole)>(), wishes = List<Wish>(), seen = Set<Text>()
-  for part in line.trim_prefix("make").split(';') {
+  for part in parts.split(';') {
     words = part.words().list()
     first = words.first() else continue
     match first {

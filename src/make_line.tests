@@ -19,6 +19,14 @@ test "the parts of a make come in any order, and its names are read as in a put"
   expect commands.parse(line) == :make(recipe)
 }
 
+test "make ends where any other word does, or at a semicolon" {
+  for code in 0..128 {
+    character = Char(u8(code))
+    is_end = character == ';' or understood("puzzle{character}4") is not none
+    expect (code, understood("make{character}poles 3; horses c p m") is not none) == (code, is_end)
+  }
+}
+
 test "a make needs only its poles and horses" {
   expect commands.parse("make poles 3{each("", " 0")}; horses c p m")
     == :make(Recipe { outer: 3, inner: 0, horses: [:clover, :pip, :major], opening: 0 })
