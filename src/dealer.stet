@@ -6,14 +6,15 @@ import random { Rng }
 import ./horses { Count, Horse }
 import ./poles { Seating }
 import ./puzzle { Puzzle }
-import ./recipe { Recipe }
+import ./recipe { Recipe, max_inner_poles, max_outer_poles }
 import ./wishes { Wish }
 
 pub const min_size = 5
 pub const max_size = 12
 pub const last_number = 999
 
-const two_ring_size = 8  // From this many horses up, a deal has inner poles and both tricks.
+const two_ring_size = 8    // From this many horses up, a deal has inner poles and both tricks.
+const min_inner_poles = 2  // This is for a deal that has any.
 const max_added_wishes = 2
 
 pub type DealSize = Int where min_size <= it <= max_size
@@ -72,8 +73,12 @@ fn draft(size: DealSize, opening: Count, edit rng: Rng) -> Recipe {
   claim has_size(result, size) and result.wishes.is_empty()
 
   has_two_rings = size >= two_ring_size
-  pole_count = min(size + Int(rng.below(3) == 0), max_size)
-  inner = if has_two_rings { between(max(pole_count - 8, 2), 4, edit rng) } else { 0 }
+  wants_spare_pole = rng.below(3) == 0
+  pole_count = min(size + Int(wants_spare_pole), max_outer_poles + max_inner_poles)
+
+  // The inner ring has to hold the poles that don't fit in the outer one.
+  fewest_inner = max(pole_count - max_outer_poles, min_inner_poles)
+  inner = if has_two_rings { between(fewest_inner, max_inner_poles, edit rng) } else { 0 }
   others = Horse.all.filter(horse => horse != :major and (has_two_rings or horse.trick != :jumps))
   prove others.size >= size - 1
   horses = rng.sample(others, size - 1) + [Horse.major]
@@ -116,6 +121,8 @@ fn narrowed(take recipe: Recipe, edit rng: Rng) -> (Recipe, Puzzle)? {
 }
 
 // A wish that one winner meets and its rival doesn't, unless their horses leave in the same order.
+// Both come from the solver, so their values are their orders of leaving, and the wish is about the
+// first turn at which those differ.
 fn wish_for(winner: Seating, rival: Seating, edit rng: Rng) -> Wish? {
   rival_order = rival.values()
   for at, horse in winner.values() {

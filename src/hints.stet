@@ -82,7 +82,9 @@ fn misplaced(solution: Seating, placed: Seating) -> List<Horse> {
   placed.filter_map((pole, horse) => if solution.get(pole) == horse { none } else { horse })
 }
 
-// Of the horses that still need a pole, this places the one that comes first in the solution.
+// Of the horses that still need a pole, this places the one that comes first in the solution. The
+// solver lists a solution's horses in the order of leaving, so that's the one to leave soonest.
+// Of the horses that are in the way, it takes off the first in `placed`.
 fn next_hint(placed: Seating, solutions: [Seating]) -> Hint {
   require not solutions.is_empty()
 

@@ -26,6 +26,10 @@ pub table Pole | letter: Str | ring: Ring | spoke: Spoke {
 pub fn Pole.initial(self) -> Letter { @letter[0] }
 
 // Which horse is on which pole. An empty pole has no entry.
+//
+// `==` ignores the order of the entries, but the hints and the dealer don't. A seating from the
+// solver lists its horses in the order that they leave. The order of the board's comes from the
+// player's moves, and decides which horse a hint takes off.
 pub type Seating = Map<Pole, Horse>
 
 pub fn Ring.other(self) -> Ring {

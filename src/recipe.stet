@@ -8,9 +8,11 @@ import ./wishes { Wish }
 pub const min_horses = 3
 pub const max_wishes = 6
 pub const max_free_poles = 8
+pub const max_outer_poles = 8
+pub const max_inner_poles = 4
 
-pub type OuterCount = Int where 3 <= it <= 8
-pub type InnerCount = Int where 0 <= it <= 4
+pub type OuterCount = Int where 3 <= it <= max_outer_poles
+pub type InnerCount = Int where 0 <= it <= max_inner_poles
 
 pub data Recipe {
   outer: OuterCount,      // How many poles there are from A.
@@ -140,6 +142,11 @@ pub fn Recipe.make(self) -> (Puzzle, List<Seating>) {
   // The puzzle can be solved, and in exactly as many ways as are returned.
   claim if succeeds {
     result.1.size >= 1 and result.0.has_winner_count(result.1.size)
+  }
+
+  // Each of them lists its horses in the order that they leave, which the dealer relies on.
+  claim if succeeds {
+    every winner in result.1 { solver.is_solution(result.0, winner) }
   }
 
   puzzle = @puzzle()
