@@ -11,6 +11,18 @@ test "a long list of horses that are still to place is wrapped under its first n
     """
 }
 
+test "the example in README.md wins, as it's shown there" {
+  expect Player.new(1).play(["clover b pip a major c", "ride"]) == """
+    The music starts, and the horses come past the gate.
+      1. Pip... CLOVER leaps from B!
+      2. Major... PIP leaps from A!
+      3. Major... Major... MAJOR leaps from C!
+
+    Every wish came true. The horses are free!
+    You've solved 1 of 10. Type next to go on.
+    """
+}
+
 test "a lost ride leaves the horses in place, to be rearranged" {
   var player = Player.new(1)
   expect player.play(["pip b clover a major c", "ride"]).contains("First wish broken: 1.")
